@@ -1,0 +1,146 @@
+// Flat outlines on a grid, and whether two of them overlap. It's all integer arithmetic, so the
+// answers are exact even where edges graze or run along each other.
+
+// This is as wide as it can be while a cross product still fits in an Int.
+pub type Coordinate = Int where -1_000_000_000 <= it <= 1_000_000_000
+pub data Point { x: Coordinate, y: Coordinate }
+pub type Corners = List<Point> where it.size >= 3
+
+// An upright rectangle, with its border.
+data Bounds { left: Coordinate, right: Coordinate, bottom: Coordinate, top: Coordinate }
+
+fn Bounds.around(points: Corners) -> Bounds {
+  claim every point in points { result.has(point) }
+
+  first = points[0]
+  var bounds = Bounds { left: first.x, right: first.x, bottom: first.y, top: first.y }
+  for at, point in points {
+    invariant every done in points[..at] { bounds.has(done) }
+
+    bounds = Bounds {
+      left: min(bounds.left, point.x),
+      right: max(bounds.right, point.x),
+      bottom: min(bounds.bottom, point.y),
+      top: max(bounds.top, point.y),
+    }
+  }
+
+  bounds
+}
+
+fn Bounds.has(self, point: Point) -> Bool {
+  @left <= point.x <= @right and @bottom <= point.y <= @top
+}
+
+fn Bounds.meets(self, other: Bounds) -> Bool {
+  @left <= other.right and other.left <= @right and @bottom <= other.top and other.bottom <= @top
+}
+
+// A straight line between two corners, with both ends.
+data Edge { start: Point, end: Point }
+
+fn Edge.bounds(self) -> Bounds {
+  Bounds {
+    left: min(@start.x, @end.x),
+    right: max(@start.x, @end.x),
+    bottom: min(@start.y, @end.y),
+    top: max(@start.y, @end.y),
+  }
+}
+
+// Positive if the point is to the left of the edge, negative to its right, and 0 in line with it.
+fn Edge.side(self, point: Point) -> Int {
+  (@end.x - @start.x) * (point.y - @start.y) - (@end.y - @start.y) * (point.x - @start.x)
+}
+
+fn Edge.has_on_one_side(self, other: Edge) -> Bool {
+  first = @side(other.start)
+  second = @side(other.end)
+  (first > 0 and second > 0) or (first < 0 and second < 0)
+}
+
+// The test of the bounds isn't just a shortcut: it's what parts two edges that lie on one line.
+fn Edge.meets(self, other: Edge) -> Bool {
+  @bounds().meets(other.bounds())
+    and not @has_on_one_side(other)
+    and not other.has_on_one_side(self)
+}
+
+// No crossing is missed, even between the points of the grid. The two `require` lines say that
+// `s / parts` of the way along `a` is the same spot as `t / parts` of the way along `b`.
+pub proof fn edges_with_a_common_point_meet(a: Edge, b: Edge, s: Int, t: Int, parts: Int) {
+  require parts > 0, 0 <= s <= parts, 0 <= t <= parts
+  require a.start.x * (parts - s) + a.end.x * s == b.start.x * (parts - t) + b.end.x * t
+  require a.start.y * (parts - s) + a.end.y * s == b.start.y * (parts - t) + b.end.y * t
+
+  claim a.meets(b)
+
+  spans_meet(a.start.x, a.end.x, s, b.start.x, b.end.x, t, parts)
+  spans_meet(a.start.y, a.end.y, s, b.start.y, b.end.y, t, parts)
+  prove a.side(b.start) * (parts - t) + a.side(b.end) * t == 0
+  prove b.side(a.start) * (parts - s) + b.side(a.end) * s == 0
+  spans_meet(a.side(b.start), a.side(b.end), t, 0, 0, 0, parts)
+  spans_meet(b.side(a.start), b.side(a.end), s, 0, 0, 0, parts)
+}
+
+// The same in one dimension.
+proof fn spans_meet(a0: Int, a1: Int, s: Int, b0: Int, b1: Int, t: Int, parts: Int) {
+  require parts > 0, 0 <= s <= parts, 0 <= t <= parts
+  require a0 * (parts - s) + a1 * s == b0 * (parts - t) + b1 * t
+
+  claim min(a0, a1) <= max(b0, b1) and min(b0, b1) <= max(a0, a1)
+
+  prove min(a0, a1) * parts <= a0 * (parts - s) + a1 * s <= max(a0, a1) * parts
+  prove min(b0, b1) * parts <= b0 * (parts - t) + b1 * t <= max(b0, b1) * parts
+}
+
+// Whether the edge crosses the ray that runs right from the point. A corner that's level with the
+// point counts as below it, so a ray through a corner isn't counted twice.
+fn Edge.crosses_ray(self, point: Point) -> Bool {
+  if @start.y <= point.y < @end.y { return @side(point) > 0 }
+  @end.y <= point.y < @start.y and @side(point) < 0
+}
+
+// A polygon, which may be concave. It covers its border and all that's inside.
+pub type Outline { edges: List<Edge>, bounds: Bounds }
+  claim @edges.size >= 3
+  claim every edge in @edges { @bounds.has(edge.start) and @bounds.has(edge.end) }
+
+// Joins the corners in order, and the last one to the first.
+pub fn Outline.new(corners: Corners) -> Outline {
+  edges = List.filled_by(corners.size, at => Edge {
+    start: corners[at],
+    end: corners[(at + 1) % corners.size],
+  })
+
+  Outline { edges, bounds: Bounds.around(corners) }
+}
+
+// Whether the two have any point in common, so outlines that only touch do overlap.
+pub fn Outline.overlaps(self, other: Outline) -> Bool {
+  // The shortcuts by bounds never hide two edges that meet.
+  claim if any mine in @edges {
+    any theirs in other.edges { mine.meets(theirs) }
+  } {
+    result
+  }
+
+  if not @bounds.meets(other.bounds) { return false }
+
+  // If the borders never meet, one outline is either wholly inside the other or wholly outside.
+  @border_meets(other) or @encloses(other.edges[0].start) or other.encloses(@edges[0].start)
+}
+
+// Which of two holds was placed first makes no difference.
+pub proof fn overlap_is_mutual(a: Outline, b: Outline) { claim a.overlaps(b) == b.overlaps(a) }
+
+fn Outline.border_meets(self, other: Outline) -> Bool {
+  @edges.any(mine => {
+    mine.bounds().meets(other.bounds) and other.edges.any(theirs => mine.meets(theirs))
+  })
+}
+
+// For a point on the border, this may give either answer.
+fn Outline.encloses(self, point: Point) -> Bool {
+  @edges.count(edge => edge.crosses_ray(point)) % 2 == 1
+}
