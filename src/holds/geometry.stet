@@ -134,6 +134,25 @@ pub fn Outline.overlaps(self, other: Outline) -> Bool {
 // Which of two holds was placed first makes no difference.
 pub proof fn overlap_is_mutual(a: Outline, b: Outline) { claim a.overlaps(b) == b.overlaps(a) }
 
+// Whether the border meets itself anywhere but where one edge joins the next.
+pub fn Outline.is_tangled(self) -> Bool {
+  for at, edge in @edges {
+    // The last edge is next to the first.
+    end = if at == 0 { @edges.size - 1 } else { @edges.size }
+    for later in at + 2..end {
+      if edge.meets(@edges[later]) { return true }
+    }
+  }
+
+  false
+}
+
+// Whether the point is inside, and not on the border.
+pub fn Outline.surrounds(self, point: Point) -> Bool {
+  dot = Edge { start: point, end: point }
+  @encloses(point) and not @edges.any(edge => edge.meets(dot))
+}
+
 fn Outline.border_meets(self, other: Outline) -> Bool {
   @edges.any(mine => {
     mine.bounds().meets(other.bounds) and other.edges.any(theirs => mine.meets(theirs))
