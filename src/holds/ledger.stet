@@ -1,0 +1,157 @@
+// The ledger of a gym's walls, its holds, and where each hold is bolted.
+pub module
+
+import ./footprint { Footprint }
+import ./geometry { Outline }
+import ./refusal { Refusal }
+import ./units { Degrees, Position }
+
+// Names are compared exactly, so they can't have parts that a reader wouldn't see.
+pub type Name = Text
+  where is_name(it), "can't be empty, have a space at either end or have control characters"
+
+fn is_name(text: Str) -> Bool {
+  not text.is_empty()
+    and text.trim() == text
+    and not text.char_list().any(c => c.is_unsafe_to_print())
+}
+
+pub type Wall { pub readonly bolts: Map<Name, Position> }
+
+pub fn Wall.new(bolts: [(Name, Position)]) -> Wall fails Refusal {
+  var positions = Map<Name, Position>(), names = Map<Position, Name>()
+  for (name, position) in bolts {
+    if positions.put(name, position) is not none { fail :repeated_bolt(name) }
+    if names.put(position, name) is some(first) { fail :same_position(first, name) }
+  }
+
+  Wall { bolts: positions }
+}
+
+// Where a hold is bolted, and how far it's turned from the way that its footprint was drawn.
+pub data Spot { wall: Name, bolt: Name, angle: Degrees = 0 }
+
+// The routes that share a hold share its one Placement, so they can't disagree about where it is.
+pub type Placement { pub readonly spot: Spot, pub readonly routes: Set<Name>, outline: Outline }
+
+fn Placement.blocks(self, spot: Spot, outline: Outline) -> Bool {
+  @spot.wall == spot.wall and (@spot.bolt == spot.bolt or @outline.overlaps(outline))
+}
+
+pub type Ledger {
+  pub readonly walls: Map<Name, Wall> = Map(),
+  pub readonly footprints: Map<Name, Footprint> = Map(),  // for every hold, placed or not
+  pub readonly placements: Map<Name, Placement> = Map(),  // by hold, so none can be in two places
+}
+  // Each placed hold is on a real bolt, and the outline that's kept for it is never stale.
+  claim every hold, placed in @placements {
+    @footprints.has(hold)
+      and @walls.has(placed.spot.wall)
+      and @walls[placed.spot.wall].bolts.has(placed.spot.bolt)
+      and placed.outline == @footprints[hold].outline_at(
+        @walls[placed.spot.wall].bolts[placed.spot.bolt],
+        placed.spot.angle,
+      )
+  }
+
+  // No two holds on a wall overlap or share a bolt.
+  claim every hold, a in @placements {
+    every other, b in @placements {
+      if hold != other and a.spot.wall == b.spot.wall {
+        a.spot.bolt != b.spot.bolt and not a.outline.overlaps(b.outline)
+      }
+    }
+  }
+
+  // Every placed hold is on a route.
+  claim every _, placed in @placements { not placed.routes.is_empty() }
+
+pub fn Ledger.new() -> Ledger { Ledger {} }
+
+pub fn Ledger.add_wall(edit self, name: Name, take wall: Wall) fails Refusal {
+  claim fails == (old @walls).has(name)
+  claim if fails { identical(self, old self) }
+  claim identical(@placements, old @placements)
+
+  if @walls.has(name) { fail :wall_exists(name) }
+  @walls[name] = wall
+}
+
+// Records one physical hold. Two holds of the same shape need a name each.
+pub fn Ledger.add_hold(edit self, name: Name, take footprint: Footprint) fails Refusal {
+  claim fails == (old @footprints).has(name)
+  claim if fails { identical(self, old self) }
+  claim identical(@placements, old @placements)
+
+  if @footprints.has(name) { fail :hold_exists(name) }
+  @footprints[name] = footprint
+}
+
+// Bolts on a hold that isn't on any wall, and adds it to the route, which may be a new one.
+pub fn Ledger.place(edit self, hold: Name, spot: Spot, route: Name) fails Refusal {
+  claim succeeds == (not (old @placements).has(hold) and (old self).fits(hold, spot))
+  claim if fails { identical(self, old self) }
+  claim if succeeds { @placements.has(hold) and @placements[hold].spot == spot }
+  claim if succeeds {
+    every name: Name { @placements[hold].routes.has(name) == (name == route) }
+  }
+
+  claim @differs_only_in(hold, old self)
+
+  if @placements.get(hold) is some(placed) {
+    fail :already_placed(hold, placed.spot.wall, placed.spot.bolt)
+  }
+
+  outline = @clear_outline(hold, spot)
+  var routes = Set<Name>()
+  routes.add(route)
+  @placements[hold] = Placement { spot, routes, outline }
+}
+
+// Returns what the hold would cover at that spot, or fails if it can't go there.
+fn Ledger.clear_outline(self, hold: Name, spot: Spot) -> Outline fails Refusal {
+  claim succeeds == @fits(hold, spot)
+
+  // A refusal names all of the holds in the way, and no others.
+  claim if fails Refusal.blocked(named) {
+    every other: Name { named.has(other) == @is_in_the_way(other, hold, spot) }
+  }
+
+  footprint = @footprints.get(hold) else fail :unknown_hold(hold)
+  wall = @walls.get(spot.wall) else fail :unknown_wall(spot.wall)
+  bolt = wall.bolts.get(spot.bolt) else fail :unknown_bolt(spot.wall, spot.bolt)
+  outline = footprint.outline_at(bolt, spot.angle)
+
+  var in_the_way = List<Text>()
+  for other, placed in @placements {
+    if placed.blocks(spot, outline) and other != hold { in_the_way.push(other) }
+  }
+
+  if not in_the_way.is_empty() { fail :blocked(in_the_way) }
+  outline
+}
+
+// The terms that the claims use.
+
+spec fn Ledger.knows(self, hold: Name, spot: Spot) -> Bool {
+  @footprints.has(hold) and @walls.has(spot.wall) and @walls[spot.wall].bolts.has(spot.bolt)
+}
+
+spec fn Ledger.is_in_the_way(self, other: Name, hold: Name, spot: Spot) -> Bool {
+  placed = @placements.get(other) else return false
+  if other == hold or placed.spot.wall != spot.wall or not @knows(hold, spot) { return false }
+  outline = @footprints[hold].outline_at(@walls[spot.wall].bolts[spot.bolt], spot.angle)
+  placed.spot.bolt == spot.bolt or placed.outline.overlaps(outline)
+}
+
+spec fn Ledger.fits(self, hold: Name, spot: Spot) -> Bool {
+  @knows(hold, spot) and every other, _ in @placements { not @is_in_the_way(other, hold, spot) }
+}
+
+spec fn Ledger.differs_only_in(self, hold: Name, before: Ledger) -> Bool {
+  identical(@walls, before.walls)
+    and identical(@footprints, before.footprints)
+    and every other: Name {
+      other == hold or identical(@placements.get(other), before.placements.get(other))
+    }
+}

@@ -1,0 +1,30 @@
+// Why the ledger refused a change.
+pub module
+
+pub type Refusal =
+  | blocked(holds: List<Text>)
+  | already_placed(hold: Text, wall: Text, bolt: Text)
+  | unknown_hold(Text)
+  | unknown_wall(Text)
+  | unknown_bolt(wall: Text, bolt: Text)
+  | hold_exists(Text)
+  | wall_exists(Text)
+  | repeated_bolt(Text)
+  | same_position(first: Text, second: Text)
+
+pub Refusal is Shown {
+  fn text(self) -> Text {
+    match self {
+      :blocked([hold]) => "{hold} is in the way"
+      :blocked(holds) => "{holds.sorted().join(", ")} are in the way"
+      :already_placed(hold, wall, bolt) => "{hold} is already on wall {wall}, at bolt {bolt}"
+      :unknown_hold(hold) => "there's no hold named {hold}"
+      :unknown_wall(wall) => "there's no wall named {wall}"
+      :unknown_bolt(wall, bolt) => "wall {wall} has no bolt named {bolt}"
+      :hold_exists(hold) => "there's already a hold named {hold}"
+      :wall_exists(wall) => "there's already a wall named {wall}"
+      :repeated_bolt(bolt) => "bolt {bolt} is listed twice"
+      :same_position(first, second) => "bolts {first} and {second} have the same position"
+    }
+  }
+}
