@@ -108,6 +108,37 @@ pub fn Ledger.place(edit self, hold: Name, spot: Spot, route: Name) fails Refusa
   @placements[hold] = Placement { spot, routes, outline }
 }
 
+// Where the hold is. It fails for a hold that isn't on a wall.
+pub fn Ledger.placement(self, hold: Name) -> read Placement fails Refusal {
+  if not @footprints.has(hold) { fail :unknown_hold(hold) }
+  @placements.get(hold) else fail :not_placed(hold)
+}
+
+// Moves a placed hold to a bolt on any wall. It stays on all of its routes.
+pub fn Ledger.move(edit self, hold: Name, spot: Spot) fails Refusal {
+  claim succeeds == ((old @placements).has(hold) and (old self).fits(hold, spot))
+  claim if fails { identical(self, old self) }
+  claim if succeeds { @is_moved(hold, spot, old self) }
+
+  routes = copy @placement(hold).routes
+  outline = @clear_outline(hold, spot)
+  @placements[hold] = Placement { spot, routes, outline }
+}
+
+// Sets a placed hold's angle. It doesn't add to the angle that the hold had.
+pub fn Ledger.turn(edit self, hold: Name, angle: Degrees) fails Refusal {
+  claim if (old @placements).get(hold) is some(was) {
+    turned = Spot { ..was.spot, angle }
+    succeeds == (old self).fits(hold, turned) and if succeeds { @is_moved(hold, turned, old self) }
+  } else {
+    fails
+  }
+
+  claim if fails { identical(self, old self) }
+
+  @move(hold, Spot { ..@placement(hold).spot, angle })
+}
+
 // Returns what the hold would cover at that spot, or fails if it can't go there.
 fn Ledger.clear_outline(self, hold: Name, spot: Spot) -> Outline fails Refusal {
   claim succeeds == @fits(hold, spot)
@@ -154,4 +185,10 @@ spec fn Ledger.differs_only_in(self, hold: Name, before: Ledger) -> Bool {
     and every other: Name {
       other == hold or identical(@placements.get(other), before.placements.get(other))
     }
+}
+
+spec fn Ledger.is_moved(self, hold: Name, spot: Spot, before: Ledger) -> Bool {
+  now = @placements.get(hold) else return false
+  was = before.placements.get(hold) else return false
+  now.spot == spot and identical(now.routes, was.routes) and @differs_only_in(hold, before)
 }

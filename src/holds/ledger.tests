@@ -55,3 +55,46 @@ test "a hold can't be placed twice, on one wall or two" {
     each("red", "blue"),
   ) fails :already_placed("jug", "cave", "a")
 }
+
+test "a turn is refused if the turned outline would overlap" {
+  var ledger = gym()
+  ledger.place("rail", cave("b", 90), "red")
+  ledger.place("jug", cave("c"), "blue")
+  expect ledger.turn("rail", 0) fails :blocked(["jug"])
+  expect ledger.placement("rail").spot == cave("b", 90)
+
+  // The rail would hit the jug if it swung that way, but only where it ends up matters.
+  ledger.turn("rail", -90)
+  expect ledger.placement("rail").spot == cave("b", -90)
+}
+
+test "a hold is never in its own way" {
+  var ledger = gym()
+  ledger.place("rail", cave("a"), "red")
+  ledger.move("rail", each(cave("a"), cave("a", 1), cave("b")))
+}
+
+test "a move frees the old bolt, and takes the new one" {
+  var ledger = gym()
+  ledger.place("jug", cave("a"), "red")
+  ledger.move("jug", slab("a"))
+  expect ledger.place("crimp", slab("a"), "red") fails :blocked(["jug"])
+  ledger.place("crimp", cave("a"), "red")
+}
+
+test "a failed move leaves the hold where it was" {
+  var ledger = gym()
+  ledger.place("jug", cave("a"), "red")
+  ledger.place("rail", slab("a"), "blue")
+  before = copy ledger
+  expect ledger.move("jug", slab("b")) fails :blocked(["rail"])
+  expect ledger.move("jug", slab("z")) fails :unknown_bolt("slab", "z")
+  expect ledger == before
+}
+
+test "only a placed hold can be moved or turned" {
+  var ledger = gym()
+  expect ledger.move("jug", cave("a")) fails :not_placed("jug")
+  expect ledger.turn("jug", 90) fails :not_placed("jug")
+  expect ledger.turn("pinch", 90) fails :unknown_hold("pinch")
+}

@@ -4,6 +4,7 @@ pub module
 pub type Refusal =
   | blocked(holds: List<Text>)
   | already_placed(hold: Text, wall: Text, bolt: Text)
+  | not_placed(Text)
   | unknown_hold(Text)
   | unknown_wall(Text)
   | unknown_bolt(wall: Text, bolt: Text)
@@ -18,6 +19,7 @@ pub Refusal is Shown {
       :blocked([hold]) => "{hold} is in the way"
       :blocked(holds) => "{holds.sorted().join(", ")} are in the way"
       :already_placed(hold, wall, bolt) => "{hold} is already on wall {wall}, at bolt {bolt}"
+      :not_placed(hold) => "{hold} isn't on a wall"
       :unknown_hold(hold) => "there's no hold named {hold}"
       :unknown_wall(wall) => "there's no wall named {wall}"
       :unknown_bolt(wall, bolt) => "wall {wall} has no bolt named {bolt}"
