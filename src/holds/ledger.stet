@@ -139,6 +139,80 @@ pub fn Ledger.turn(edit self, hold: Name, angle: Degrees) fails Refusal {
   @move(hold, Spot { ..@placement(hold).spot, angle })
 }
 
+// Takes a hold off its wall, and so off all of its routes. It can be placed again.
+pub fn Ledger.remove(edit self, hold: Name) fails Refusal {
+  claim succeeds == (old @placements).has(hold)
+  claim if fails { identical(self, old self) }
+  claim not @placements.has(hold) and @differs_only_in(hold, old self)
+
+  _ = @placement(hold)
+  @placements.swap_remove(hold)
+}
+
+// Adds a placed hold to a route, which may be a new one, or one that has it already.
+pub fn Ledger.share(edit self, hold: Name, route: Name) fails Refusal {
+  claim succeeds == (old @placements).has(hold)
+  claim if fails { identical(self, old self) }
+  claim @differs_only_in(hold, old self) and @has_moved_nothing(old self)
+  claim if succeeds {
+    every name: Name {
+      @is_on(hold, name) == (name == route or (old self).is_on(hold, name))
+    }
+  }
+
+  _ = @placement(hold)
+  @placements[hold].routes.add(route)
+}
+
+// Takes a hold off one route. It comes off its wall too, unless another route uses it.
+pub fn Ledger.release(edit self, hold: Name, route: Name) fails Refusal {
+  claim succeeds == (old self).is_on(hold, route)
+  claim if fails { identical(self, old self) }
+  claim @differs_only_in(hold, old self) and @has_moved_nothing(old self)
+  claim every name: Name {
+    @is_on(hold, name) == (name != route and (old self).is_on(hold, name))
+  }
+
+  if not @placement(hold).routes.has(route) { fail :not_on_route(hold, route) }
+  edit routes = @placements[hold].routes
+  routes.swap_remove(route)
+  if routes.is_empty() { @placements.swap_remove(hold) }
+}
+
+// Takes down a route. The holds that other routes use stay where they are.
+pub fn Ledger.take_down(edit self, route: Name) fails Refusal {
+  claim succeeds == any _, placed in old @placements { placed.routes.has(route) }
+  claim if fails { identical(self, old self) }
+  claim @has_moved_nothing(old self)
+  claim every hold: Name {
+    every name: Name {
+      @is_on(hold, name) == (name != route and (old self).is_on(hold, name))
+    }
+  }
+
+  if not @placements.any((_, placed) => placed.routes.has(route)) { fail :unknown_route(route) }
+  for _, edit placed in @placements { placed.routes.swap_remove(route) }
+  @placements.retain((_, placed) => not placed.routes.is_empty())
+}
+
+pub fn Ledger.is_on(self, hold: Name, route: Name) -> Bool {
+  @placements.get(hold) is some(placed) and placed.routes.has(route)
+}
+
+// The route's holds, sorted by name. A route exists for as long as it has any.
+pub fn Ledger.holds_on(self, route: Name) -> List<Name> {
+  claim every hold: Name { result.has(hold) == @is_on(hold, route) }
+
+  @placements.keys().filter(hold => @is_on(hold, route)).sorted()
+}
+
+// The names of the routes, sorted.
+pub fn Ledger.routes(self) -> List<Name> {
+  var routes = Set<Name>()
+  for _, placed in @placements { routes.add_all(placed.routes) }
+  routes.keys().sorted()
+}
+
 // Returns what the hold would cover at that spot, or fails if it can't go there.
 fn Ledger.clear_outline(self, hold: Name, spot: Spot) -> Outline fails Refusal {
   claim succeeds == @fits(hold, spot)
@@ -191,4 +265,13 @@ spec fn Ledger.is_moved(self, hold: Name, spot: Spot, before: Ledger) -> Bool {
   now = @placements.get(hold) else return false
   was = before.placements.get(hold) else return false
   now.spot == spot and identical(now.routes, was.routes) and @differs_only_in(hold, before)
+}
+
+// Every hold that's up now was up before, in the same spot, and no wall or footprint has changed.
+spec fn Ledger.has_moved_nothing(self, before: Ledger) -> Bool {
+  identical(@walls, before.walls)
+    and identical(@footprints, before.footprints)
+    and every hold, now in @placements {
+      before.placements.get(hold) is some(was) and was.spot == now.spot
+    }
 }

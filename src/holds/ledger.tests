@@ -98,3 +98,48 @@ test "only a placed hold can be moved or turned" {
   expect ledger.turn("jug", 90) fails :not_placed("jug")
   expect ledger.turn("pinch", 90) fails :unknown_hold("pinch")
 }
+
+// The jug is on both routes, the crimp only on red, and the rail only on blue.
+fn crossing_routes() -> Ledger {
+  var ledger = gym()
+  ledger.place("jug", cave("a"), "red")
+  ledger.place("crimp", cave("b"), "red")
+  ledger.place("rail", cave("c"), "blue")
+  ledger.share("jug", "blue")
+  ledger
+}
+
+test "taking down a route leaves the holds that others use" {
+  var ledger = crossing_routes()
+  ledger.take_down("red")
+  expect ledger.routes() == ["blue"] and ledger.holds_on("blue") == ["jug", "rail"]
+  expect ledger.placement("jug").spot == cave("a")
+  expect ledger.placement("crimp") fails :not_placed("crimp")
+  expect ledger.take_down("red") fails :unknown_route("red")
+  ledger.take_down("blue")
+  expect ledger == gym()
+}
+
+test "a shared hold moves on all of its routes" {
+  var ledger = crossing_routes()
+  ledger.move("jug", slab("a"))
+  expect ledger.is_on("jug", "red") and ledger.is_on("jug", "blue")
+}
+
+test "a hold comes down when its last route releases it" {
+  var ledger = crossing_routes()
+  ledger.release("jug", "red")
+  expect ledger.placement("jug").spot == cave("a")
+  expect ledger.release("jug", "red") fails :not_on_route("jug", "red")
+  ledger.release("jug", "blue")
+  expect ledger.placement("jug") fails :not_placed("jug")
+}
+
+test "a removed hold leaves all of its routes, and can go up elsewhere" {
+  var ledger = crossing_routes()
+  ledger.remove("jug")
+  expect ledger.holds_on("red") == ["crimp"] and ledger.holds_on("blue") == ["rail"]
+  expect ledger.remove("jug") fails :not_placed("jug")
+  expect ledger.share("jug", "red") fails :not_placed("jug")
+  ledger.place("jug", slab("a"), "green")
+}

@@ -5,6 +5,8 @@ pub type Refusal =
   | blocked(holds: List<Text>)
   | already_placed(hold: Text, wall: Text, bolt: Text)
   | not_placed(Text)
+  | not_on_route(hold: Text, route: Text)
+  | unknown_route(Text)
   | unknown_hold(Text)
   | unknown_wall(Text)
   | unknown_bolt(wall: Text, bolt: Text)
@@ -20,6 +22,8 @@ pub Refusal is Shown {
       :blocked(holds) => "{holds.sorted().join(", ")} are in the way"
       :already_placed(hold, wall, bolt) => "{hold} is already on wall {wall}, at bolt {bolt}"
       :not_placed(hold) => "{hold} isn't on a wall"
+      :not_on_route(hold, route) => "{hold} isn't on route {route}"
+      :unknown_route(route) => "there's no route named {route}"
       :unknown_hold(hold) => "there's no hold named {hold}"
       :unknown_wall(wall) => "there's no wall named {wall}"
       :unknown_bolt(wall, bolt) => "wall {wall} has no bolt named {bolt}"
