@@ -1,0 +1,158 @@
+// Runs random changes on a Ledger and on a plain model of the spec, and compares the two. The model
+// uses none of the library's geometry: its holds are made of square tiles, and turn by quarters.
+import ./footprint { Footprint }
+import ./ledger { Ledger, Name, Spot, Wall }
+import ./shapes { corners }
+import ./units { Degrees, Position }
+
+// Tiles are 10 mm wide, and bolts are 20 mm apart.
+table Hold | outline: Str {
+  jug      | "-5,-5 5,-5 5,5 -5,5"
+  crimp    | "-5,-5 5,-5 5,5 -5,5"
+  rail     | "-5,-5 25,-5 25,5 -5,5"
+  hook     | "-5,-5 5,-5 5,15 25,15 25,25 -5,25"
+}
+
+fn Hold.tiles(self) -> List<(Int, Int)> {
+  match self {
+    :jug | :crimp => [(0, 0)]
+    :rail => [(0, 0), (1, 0), (2, 0)]
+    :hook => [(0, 0), (0, 1), (0, 2), (1, 2), (2, 2)]
+  }
+}
+
+table Bolt | x: Int | y: Int {
+  a        | 0      | 0
+  b        | 2      | 0
+  c        | 0      | 2
+  d        | 2      | 2
+  e        | 4      | 0
+}
+
+type WallName = cave | slab
+type Route = red | blue | green
+type Quarters = Int where 0 <= it <= 3
+data Site { wall: WallName, bolt: Bolt, quarters: Quarters }
+
+type Step =
+  | place(Hold, Site, Route)
+  | move(Hold, Site)
+  | turn(Hold, Quarters)
+  | remove(Hold)
+  | share(Hold, Route)
+  | release(Hold, Route)
+  | take_down(Route)
+
+data Model { sites: List<(Hold, Site)> = [], uses: List<(Route, Hold)> = [] }
+
+fn covered_tiles(hold: Hold, site: Site) -> List<(Int, Int)> {
+  var tiles = hold.tiles()
+  for _ in 0..site.quarters { tiles = tiles.map(((x, y)) => (-y, x)) }
+  tiles.map(((x, y)) => (x + site.bolt.x, y + site.bolt.y))
+}
+
+fn Model.site(self, hold: Hold) -> Site? { @sites.first_where(entry => entry.0 == hold)?.1 }
+
+// Tiles that are side by side or corner to corner touch, which counts as overlapping.
+fn Model.in_the_way(self, hold: Hold, site: Site) -> List<Text> {
+  tiles = covered_tiles(hold, site)
+  var names = List<Text>()
+  for (other, there) in @sites {
+    touches = covered_tiles(other, there).any(a => {
+      tiles.any(b => (a.0 - b.0).abs() <= 1 and (a.1 - b.1).abs() <= 1)
+    })
+
+    if other != hold and there.wall == site.wall and touches { names.push(other.name) }
+  }
+
+  names.sorted()
+}
+
+type Outcome = done | blocked(List<Text>) | refused
+
+fn Model.put(edit self, hold: Hold, site: Site) -> Outcome {
+  names = @in_the_way(hold, site)
+  if not names.is_empty() { return :blocked(names) }
+  @sites.retain(entry => entry.0 != hold)
+  @sites.push((hold, site))
+  :done
+}
+
+fn Model.drop_uses(edit self, is_dropped: fn(Route, Hold) -> Bool) -> Outcome {
+  kept = @uses.filter(((route, hold)) => not is_dropped(route, hold))
+  if kept.size == @uses.size { return :refused }
+  @sites.retain(entry => kept.any(use => use.1 == entry.0))
+  @uses = kept
+  :done
+}
+
+fn Model.apply(edit self, step: Step) -> Outcome {
+  match step {
+    :place(hold, site, route) => {
+      if @site(hold) is not none { return :refused }
+      outcome = @put(hold, site)
+      if outcome is :done { @uses.push((route, hold)) }
+      outcome
+    }
+    :move(hold, site) => if @site(hold) is none { :refused } else { @put(hold, site) }
+    :turn(hold, quarters) => {
+      site = @site(hold) else return :refused
+      @put(hold, Site { ..site, quarters })
+    }
+    :share(hold, route) => {
+      if @site(hold) is none { return :refused }
+      @uses.push_unique((route, hold))
+      :done
+    }
+    :remove(hold) => @drop_uses((_, used) => used == hold)
+    :release(hold, route) => @drop_uses((user, used) => user == route and used == hold)
+    :take_down(route) => @drop_uses((user, _) => user == route)
+  }
+}
+
+fn Site.spot(self) -> Spot {
+  Spot { wall: @wall.name, bolt: @bolt.name, angle: Degrees(90 * @quarters) }
+}
+
+fn empty_gym() -> Ledger {
+  var ledger = Ledger()
+  bolts: List<(Name, Position)> =
+    Bolt.all.map(bolt => (bolt.name, corners("{bolt.x * 10},{bolt.y * 10}")[0]))
+  for wall in WallName.all { ledger.add_wall(wall.name, Wall(bolts)) }
+  for hold in Hold.all { ledger.add_hold(hold.name, Footprint(corners(hold.outline))) }
+  ledger
+}
+
+fn apply(edit ledger: Ledger, step: Step) -> Outcome {
+  {
+    match step {
+      :place(hold, site, route) => ledger.place(hold.name, site.spot(), route.name)
+      :move(hold, site) => ledger.move(hold.name, site.spot())
+      :turn(hold, quarters) => ledger.turn(hold.name, Degrees(90 * quarters))
+      :remove(hold) => ledger.remove(hold.name)
+      :share(hold, route) => ledger.share(hold.name, route.name)
+      :release(hold, route) => ledger.release(hold.name, route.name)
+      :take_down(route) => ledger.take_down(route.name)
+    }
+  } catch refusal {
+    return if refusal is :blocked(names) { :blocked(names.sorted()) } else { :refused }
+  }
+
+  :done
+}
+
+test "the ledger agrees with a plain model" (first: [(Hold, Site, Route); 4], later: List<Step>) {
+  var ledger = empty_gym(), model = Model {}
+  for step in first.map(((hold, site, route)) => Step.place(hold, site, route)) + later {
+    expect apply(edit ledger, step) == model.apply(step)
+    for hold in Hold.all {
+      expect ledger.placements.get(hold.name)?.spot == model.site(hold).map(site => site.spot())
+    }
+
+    for route in Route.all {
+      holds = model.uses.filter(use => use.0 == route).map(use => Text(use.1.name))
+      expect ledger.holds_on(route.name) == holds.sorted()
+      expect ledger.routes().has(route.name) == not holds.is_empty()
+    }
+  }
+}
