@@ -3,6 +3,7 @@
 import ./footprint { Footprint }
 import ./ledger { Ledger, Name, Spot, Wall }
 import ./shapes { corners }
+import ./storage
 import ./units { Degrees, Position }
 
 // Tiles are 10 mm wide, and bolts are 20 mm apart.
@@ -145,6 +146,7 @@ test "the ledger agrees with a plain model" (first: [(Hold, Site, Route); 4], la
   var ledger = empty_gym(), model = Model {}
   for step in first.map(((hold, site, route)) => Step.place(hold, site, route)) + later {
     expect apply(edit ledger, step) == model.apply(step)
+    expect storage.decode(storage.encode(ledger)) == ledger
     for hold in Hold.all {
       expect ledger.placements.get(hold.name)?.spot == model.site(hold).map(site => site.spot())
     }
