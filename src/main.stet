@@ -24,22 +24,39 @@ type Command =
   // record a hold's outline, with its bolt hole at 0,0
   | add_hold(hold: Name, corners: List<Position>)
   | place(hold: Name, wall: Name, bolt: Name, Place)  // bolt a hold on for a route
-  | holds                                             // list every hold, and where it is
-  | routes                                            // list each route's holds
-  | walls                                             // list each wall's bolts
+  | turn(hold: Name, angle: Degrees)  // set a hold's angle
+  | move(hold: Name, wall: Name, bolt: Name, Move)  // move a hold to a bolt on any wall
+  | share(hold: Name, route: Name)  // add a placed hold to another route
+  | remove(hold: Name, Remove)  // take a hold off its wall, and all of its routes
+  | take_down(route: Name)  // take down a route, leaving the holds that others use
+  | holds  // list every hold, and where it is
+  | routes  // list each route's holds
+  | walls  // list each wall's bolts
 
 data Place {
   route: Name,         // the route that it's for, which may be a new one
   angle: Degrees = 0,  // how far to turn it
 }
 
+data Move {
+  angle: Degrees?,  // a new angle, in place of the one that it has
+}
+
+data Remove {
+  route: Name?,  // take it off just this route, and leave it up if another uses it
+}
+
 Options is cli.Cli { ledger as "--ledger FILE", command as "COMMAND" }
 Place is cli.Cli { route as "--route NAME", angle as "--angle DEGREES" }
+Move is cli.Cli { angle as "--angle DEGREES" }
+Remove is cli.Cli { route as "--route NAME" }
 
 type Bolts = List<Bolt> where it.size > 0
 data Bolt { name: Name, position: Position }
 
 Bolt is Shown, FromText {
+  misfit = "must be NAME=X,Y, in millimeters up to 1000000, with at most 2 decimal places"
+
   fn text(self) -> Text { "{@name}={@position}" }
 
   fn read(text: Str) -> Bolt? {
@@ -62,6 +79,33 @@ fn run(command: Command, path: Path) -> Text {
     :place(hold, wall, bolt, place) => change(path, (edit ledger) => {
       ledger.place(hold, Spot { wall, bolt, angle: place.angle }, place.route)
       report.hold(ledger, hold)
+    })
+    :turn(hold, angle) => change(path, (edit ledger) => {
+      ledger.turn(hold, angle)
+      report.hold(ledger, hold)
+    })
+    :move(hold, wall, bolt, move) => change(path, (edit ledger) => {
+      angle = move.angle else ledger.placement(hold).spot.angle
+      ledger.move(hold, Spot { wall, bolt, angle })
+      report.hold(ledger, hold)
+    })
+    :share(hold, route) => change(path, (edit ledger) => {
+      ledger.share(hold, route)
+      report.hold(ledger, hold)
+    })
+    :remove(hold, Remove { route: some(route) }) => change(path, (edit ledger) => {
+      ledger.release(hold, route)
+      report.hold(ledger, hold)
+    })
+    :remove(hold, Remove { route: none }) => change(path, (edit ledger) => {
+      routes = report.routes_of(ledger.placement(hold))
+      ledger.remove(hold)
+      "{hold}: in storage, and no longer on {routes}\n"
+    })
+    :take_down(route) => change(path, (edit ledger) => {
+      holds = ledger.holds_on(route)
+      ledger.take_down(route)
+      holds.map(hold => report.hold(ledger, hold)).join("")
     })
     :holds => report.holds(load(path))
     :routes => report.routes(load(path))

@@ -49,6 +49,44 @@ test "a refusal says why, and leaves the file alone" with scenarios {
   })
 }
 
+test "a move keeps the hold's angle unless it's given one, and a failed one keeps it all"
+    with scenarios {
+  with_gym(() => {
+    _ = run_command("place rail cave a --route blue --angle 90")
+    expect run_command("turn rail 0") == refused("jug is in the way")
+    expect run_command("turn rail -90") == prints(["rail: wall cave, bolt a, -90 degrees, on blue"])
+    expect run_command("move rail slab a")
+      == prints(["rail: wall slab, bolt a, -90 degrees, on blue"])
+    expect run_command("move rail cave c --angle 180") == refused("jug is in the way")
+    expect run_command("holds").stdout.contains("rail: wall slab, bolt a, -90 degrees, on blue")
+    expect run_command("move rail cave c --angle 0")
+      == prints(["rail: wall cave, bolt c, 0 degrees, on blue"])
+  })
+}
+
+test "taking down a route says what became of each of its holds" with scenarios {
+  with_gym(() => {
+    _ = run_command("place crimp cave a --route red")
+    expect run_command("share jug blue")
+      == prints(["jug: wall cave, bolt b, 0 degrees, on blue, red"])
+    expect run_command("take-down red")
+      == prints(["crimp: in storage", "jug: wall cave, bolt b, 0 degrees, on blue"])
+    expect run_command("take-down red") == refused("there's no route named red")
+  })
+}
+
+test "a hold is removed from one route, or from all of them" with scenarios {
+  with_gym(() => {
+    for route in ["blue", "green"] { _ = run_command("share jug {route}") }
+    expect run_command("remove jug --route red")
+      == prints(["jug: wall cave, bolt b, 0 degrees, on blue, green"])
+    expect run_command("remove jug --route red") == refused("jug isn't on route red")
+    expect run_command("remove jug") == prints(["jug: in storage, and no longer on blue, green"])
+    expect run_command("remove jug") == refused("jug isn't on a wall")
+    expect run_command("routes") == CommandResult {}
+  })
+}
+
 test "a malformed command line exits with 2" with scenarios {
   with_gym(() => {
     for command in [
@@ -89,15 +127,20 @@ table Concurrent | arguments: Str {
   place_rail     | "place rail slab b --route blue"
   rail_elsewhere | "place rail cave c --route green"
   place_crimp    | "place crimp slab a --route green"
+  move_jug       | "move jug slab a"
+  share_jug      | "share jug blue"
+  take_down      | "take-down red"
   list           | "holds"
 }
 
 test "two commands at once act as if one ran after the other" with scenarios {
+  set_time_limit(120s)
   first = each(Concurrent.all)
   second = each(Concurrent.all)
   with_gym(() => check_concurrent(first.arguments, second.arguments, reads: ["holds"]))
 }
 
 test "whatever fails, the ledger is the old one or the new one" with scenarios {
-  with_gym(() => check_all_or_nothing("place rail slab a --route blue", reads: ["holds"]))
+  command = each("place rail slab a --route blue", "move jug slab a", "take-down red")
+  with_gym(() => check_all_or_nothing(command, reads: ["holds"]))
 }

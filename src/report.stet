@@ -1,12 +1,14 @@
 // What the command prints. Lists are sorted by name, and have a line for each item.
-import ./holds/ledger { Ledger, Name }
+import ./holds/ledger { Ledger, Name, Placement }
 
 pub fn hold(ledger: Ledger, name: Name) -> Text {
   placed = ledger.placements.get(name) else return "{name}: in storage\n"
   angle = placed.spot.angle.text().without_trailing_zeros()
-  on = placed.routes.keys().sorted().join(", ")
+  on = routes_of(placed)
   "{name}: wall {placed.spot.wall}, bolt {placed.spot.bolt}, {angle} degrees, on {on}\n"
 }
+
+pub fn routes_of(placed: Placement) -> Text { placed.routes.keys().sorted().join(", ") }
 
 pub fn holds(ledger: Ledger) -> Text {
   ledger.footprints.keys().sorted().map(name => hold(ledger, name)).join("")

@@ -13,6 +13,8 @@ pub type Degrees = Decimal(2)
 pub data Position { x: Length, y: Length }
 
 pub Position is Shown, FromText {
+  misfit = "must be X,Y, in millimeters up to 1000000, with at most 2 decimal places"
+
   fn text(self) -> Text {
     "{@x.text().without_trailing_zeros()},{@y.text().without_trailing_zeros()}"
   }
