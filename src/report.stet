@@ -15,7 +15,8 @@ pub fn holds(ledger: Ledger) -> Text {
 }
 
 pub fn routes(ledger: Ledger) -> Text {
-  ledger.routes().map(route => "{route}: {ledger.holds_on(route).join(", ")}\n").join("")
+  by_name = ledger.routes()
+  by_name.keys().sorted().map(route => "{route}: {by_name[route].join(", ")}\n").join("")
 }
 
 // A wall's bolts stay in the order that they were given.

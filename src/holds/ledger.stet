@@ -206,11 +206,14 @@ pub fn Ledger.holds_on(self, route: Name) -> List<Name> {
   @placements.keys().filter(hold => @is_on(hold, route)).sorted()
 }
 
-// The names of the routes, sorted.
-pub fn Ledger.routes(self) -> List<Name> {
-  var routes = Set<Name>()
-  for _, placed in @placements { routes.add_all(placed.routes) }
-  routes.keys().sorted()
+// Every route, with its holds sorted by name.
+pub fn Ledger.routes(self) -> Map<Name, List<Name>> {
+  var routes = Map<Name, List<Name>>()
+  for hold in @placements.keys().sorted() {
+    for route in @placements[hold].routes { routes.get_or_insert(route, []).push(hold) }
+  }
+
+  routes
 }
 
 // Returns what the hold would cover at that spot, or fails if it can't go there.

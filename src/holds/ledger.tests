@@ -112,7 +112,7 @@ fn crossing_routes() -> Ledger {
 test "taking down a route leaves the holds that others use" {
   var ledger = crossing_routes()
   ledger.take_down("red")
-  expect ledger.routes() == ["blue"] and ledger.holds_on("blue") == ["jug", "rail"]
+  expect ledger.routes().keys() == ["blue"] and ledger.holds_on("blue") == ["jug", "rail"]
   expect ledger.placement("jug").spot == cave("a")
   expect ledger.placement("crimp") fails :not_placed("crimp")
   expect ledger.take_down("red") fails :unknown_route("red")

@@ -155,6 +155,7 @@ test "the ledger agrees with a plain model" (first: [(Hold, Site, Route); 4], la
       holds = model.uses.filter(use => use.0 == route).map(use => Text(use.1.name))
       expect ledger.holds_on(route.name) == holds.sorted()
       expect ledger.routes().has(route.name) == not holds.is_empty()
+      if ledger.routes().get(route.name) is some(listed) { expect listed == holds.sorted() }
     }
   }
 }
