@@ -29,6 +29,8 @@ type Command =
   | share(hold: Name, route: Name)  // add a placed hold to another route
   | remove(hold: Name, Remove)  // take a hold off its wall, and all of its routes
   | take_down(route: Name)  // take down a route, leaving the holds that others use
+  | forget_wall(wall: Name)  // drop the record of an empty wall
+  | forget_hold(hold: Name)  // drop the record of a hold that's in storage
   | holds  // list every hold, and where it is
   | routes  // list each route's holds
   | walls  // list each wall's bolts
@@ -106,6 +108,14 @@ fn run(command: Command, path: Path) -> Text {
       holds = ledger.holds_on(route)
       ledger.take_down(route)
       holds.map(hold => report.hold(ledger, hold)).join("")
+    })
+    :forget_wall(wall) => change(path, (edit ledger) => {
+      ledger.forget_wall(wall)
+      "forgot wall {wall}\n"
+    })
+    :forget_hold(hold) => change(path, (edit ledger) => {
+      ledger.forget_hold(hold)
+      "forgot hold {hold}\n"
     })
     :holds => report.holds(load(path))
     :routes => report.routes(load(path))

@@ -87,6 +87,20 @@ test "a hold is removed from one route, or from all of them" with scenarios {
   })
 }
 
+test "a wall or a hold can be forgotten once it's out of use" with scenarios {
+  with_gym(() => {
+    expect run_command("forget-wall cave") == refused("wall cave still has holds on it")
+    expect run_command("forget-hold jug") == refused("jug is already on wall cave, at bolt b")
+    _ = run_command("remove jug")
+    expect run_command("forget-wall cave") == prints(["forgot wall cave"])
+    expect run_command("forget-hold jug") == prints(["forgot hold jug"])
+    expect run_command("forget-wall cave") == refused("there's no wall named cave")
+    expect run_command("forget-hold jug") == refused("there's no hold named jug")
+    expect run_command("walls") == prints(["slab: a=0,0 b=-100,0.5"])
+    expect run_command("holds") == prints(["crimp: in storage", "rail: in storage"])
+  })
+}
+
 test "a malformed command line exits with 2" with scenarios {
   with_gym(() => {
     for command in [

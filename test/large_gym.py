@@ -44,3 +44,5 @@ assert sum(line.endswith("in storage") for line in run("take-down", "r0")) == 8
 assert len(run("holds")) == 20_001
 assert len(run("routes")) == 2_000
 assert len(run("walls")) == 21
+run("forget-hold", "h1")
+run("forget-wall", "w19", code=1)

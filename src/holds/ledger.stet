@@ -87,6 +87,29 @@ pub fn Ledger.add_hold(edit self, name: Name, take footprint: Footprint) fails R
   @footprints[name] = footprint
 }
 
+// Drops the record of a wall that has no holds on it.
+pub fn Ledger.forget_wall(edit self, name: Name) fails Refusal {
+  claim if fails { identical(self, old self) } else { not @walls.has(name) }
+  claim identical(@placements, old @placements)
+
+  if not @walls.has(name) { fail :unknown_wall(name) }
+  if @placements.any((_, placed) => placed.spot.wall == name) { fail :wall_in_use(name) }
+  @walls.swap_remove(name)
+}
+
+// Drops the record of a hold that isn't on a wall, such as one that broke or was measured wrongly.
+pub fn Ledger.forget_hold(edit self, name: Name) fails Refusal {
+  claim if fails { identical(self, old self) } else { not @footprints.has(name) }
+  claim identical(@placements, old @placements)
+
+  if not @footprints.has(name) { fail :unknown_hold(name) }
+  if @placements.get(name) is some(placed) {
+    fail :already_placed(name, placed.spot.wall, placed.spot.bolt)
+  }
+
+  @footprints.swap_remove(name)
+}
+
 // Bolts on a hold that isn't on any wall, and adds it to the route, which may be a new one.
 pub fn Ledger.place(edit self, hold: Name, spot: Spot, route: Name) fails Refusal {
   claim succeeds == (not (old @placements).has(hold) and (old self).fits(hold, spot))

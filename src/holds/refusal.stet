@@ -12,6 +12,7 @@ pub type Refusal =
   | unknown_bolt(wall: Text, bolt: Text)
   | hold_exists(Text)
   | wall_exists(Text)
+  | wall_in_use(Text)
   | repeated_bolt(Text)
   | same_position(first: Text, second: Text)
 
@@ -29,6 +30,7 @@ pub Refusal is Shown {
       :unknown_bolt(wall, bolt) => "wall {wall} has no bolt named {bolt}"
       :hold_exists(hold) => "there's already a hold named {hold}"
       :wall_exists(wall) => "there's already a wall named {wall}"
+      :wall_in_use(wall) => "wall {wall} still has holds on it"
       :repeated_bolt(bolt) => "bolt {bolt} is listed twice"
       :same_position(first, second) => "bolts {first} and {second} have the same position"
     }
