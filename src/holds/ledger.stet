@@ -120,6 +120,9 @@ pub fn Ledger.place(edit self, hold: Name, spot: Spot, route: Name) fails Refusa
   }
 
   claim @differs_only_in(hold, old self)
+  claim if fails Refusal(refusal) and not @placements.has(hold) {
+    @is_explained_by(refusal, hold, spot)
+  }
 
   if @placements.get(hold) is some(placed) {
     fail :already_placed(hold, placed.spot.wall, placed.spot.bolt)
@@ -142,6 +145,9 @@ pub fn Ledger.move(edit self, hold: Name, spot: Spot) fails Refusal {
   claim succeeds == ((old @placements).has(hold) and (old self).fits(hold, spot))
   claim if fails { identical(self, old self) }
   claim if succeeds { @is_moved(hold, spot, old self) }
+  claim if fails Refusal(refusal) and @placements.has(hold) {
+    @is_explained_by(refusal, hold, spot)
+  }
 
   routes = copy @placement(hold).routes
   outline = @clear_outline(hold, spot)
@@ -158,6 +164,9 @@ pub fn Ledger.turn(edit self, hold: Name, angle: Degrees) fails Refusal {
   }
 
   claim if fails { identical(self, old self) }
+  claim if fails Refusal(refusal) and @placements.get(hold) is some(placed) {
+    @is_explained_by(refusal, hold, Spot { ..placed.spot, angle })
+  }
 
   @move(hold, Spot { ..@placement(hold).spot, angle })
 }
@@ -242,11 +251,7 @@ pub fn Ledger.routes(self) -> Map<Name, List<Name>> {
 // Returns what the hold would cover at that spot, or fails if it can't go there.
 fn Ledger.clear_outline(self, hold: Name, spot: Spot) -> Outline fails Refusal {
   claim succeeds == @fits(hold, spot)
-
-  // A refusal names all of the holds in the way, and no others.
-  claim if fails Refusal.blocked(named) {
-    every other: Name { named.has(other) == @is_in_the_way(other, hold, spot) }
-  }
+  claim if fails Refusal(refusal) { @is_explained_by(refusal, hold, spot) }
 
   footprint = @footprints.get(hold) else fail :unknown_hold(hold)
   wall = @walls.get(spot.wall) else fail :unknown_wall(spot.wall)
@@ -277,6 +282,12 @@ spec fn Ledger.is_in_the_way(self, other: Name, hold: Name, spot: Spot) -> Bool 
 
 spec fn Ledger.fits(self, hold: Name, spot: Spot) -> Bool {
   @knows(hold, spot) and every other, _ in @placements { not @is_in_the_way(other, hold, spot) }
+}
+
+// If the hold, the wall and the bolt exist, a refusal names all the holds in the way and no others.
+spec fn Ledger.is_explained_by(self, refusal: Refusal, hold: Name, spot: Spot) -> Bool {
+  :blocked(named) = refusal else return not @knows(hold, spot)
+  every other: Name { named.has(other) == @is_in_the_way(other, hold, spot) }
 }
 
 spec fn Ledger.differs_only_in(self, hold: Name, before: Ledger) -> Bool {
