@@ -13,3 +13,14 @@
 4. A refused change changes nothing, so a failed move leaves the hold where it was.
 5. Taking down a route leaves every hold that another route uses, just where it was.
 6. A change that was reported as done is never lost, even in a crash or when two people work at once.
+
+## Other rules
+- Names are compared exactly, so `Red` and `red` are two routes. A name can't be empty, have a space at either end or have control characters.
+- A route exists for as long as it has a hold, and may span walls. Sharing a hold with a route that has it already changes nothing.
+- `turn` sets the angle, and doesn't add to it. `move` keeps the angle unless it's given one.
+- `remove --route` takes a hold off just that route. It comes off the wall if no other route uses it.
+- A wall has no edges, so a hold may hang over its end. Holds on different walls never collide.
+- No two bolts of a wall have the same name or position. A wall's bolts and a hold's outline can't be edited: forget the wall once it's empty, or the hold once it's down, and add it again.
+- An outline is refused if it crosses or touches itself, or if the bolt hole isn't strictly inside it. A corner that's repeated in a row, or at both ends, counts once.
+- A number with more than two decimal places is refused, and not rounded.
+- The first change creates the ledger's file. Listing a missing one is an error. One that's damaged or breaks a rule is reported, and never overwritten.
