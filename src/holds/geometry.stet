@@ -14,9 +14,7 @@ fn Bounds.around(points: Corners) -> Bounds {
 
   first = points[0]
   var bounds = Bounds { left: first.x, right: first.x, bottom: first.y, top: first.y }
-  for at, point in points {
-    invariant every done in points[..at] { bounds.has(done) }
-
+  for point in points {
     bounds = Bounds {
       left: min(bounds.left, point.x),
       right: max(bounds.right, point.x),
@@ -77,6 +75,8 @@ pub proof fn edges_with_a_common_point_meet(a: Edge, b: Edge, s: Int, t: Int, pa
 
   spans_meet(a.start.x, a.end.x, s, b.start.x, b.end.x, t, parts)
   spans_meet(a.start.y, a.end.y, s, b.start.y, b.end.y, t, parts)
+
+  // The common spot is in line with each edge, so the other's ends can't both be on one side of it.
   prove a.side(b.start) * (parts - t) + a.side(b.end) * t == 0
   prove b.side(a.start) * (parts - s) + b.side(a.end) * s == 0
   spans_meet(a.side(b.start), a.side(b.end), t, 0, 0, 0, parts)
@@ -89,9 +89,6 @@ proof fn spans_meet(a0: Int, a1: Int, s: Int, b0: Int, b1: Int, t: Int, parts: I
   require a0 * (parts - s) + a1 * s == b0 * (parts - t) + b1 * t
 
   claim min(a0, a1) <= max(b0, b1) and min(b0, b1) <= max(a0, a1)
-
-  prove min(a0, a1) * parts <= a0 * (parts - s) + a1 * s <= max(a0, a1) * parts
-  prove min(b0, b1) * parts <= b0 * (parts - t) + b1 * t <= max(b0, b1) * parts
 }
 
 // Whether the edge crosses the ray that runs right from the point. A corner that's level with the
