@@ -17,10 +17,39 @@ fn is_name(text: Str) -> Bool {
 }
 
 pub type Wall { pub readonly bolts: Map<Name, Position> }
+  // No two bolts have the same position.
+  claim every bolt, a in @bolts {
+    every other, b in @bolts { bolt == other or a != b }
+  }
 
 pub fn Wall.new(bolts: [(Name, Position)]) -> Wall fails Refusal {
+  claim succeeds == every j in 0..bolts.size {
+    every i in 0..j { bolts[i].0 != bolts[j].0 and bolts[i].1 != bolts[j].1 }
+  }
+
+  // It has the bolts that it was given, and no others.
+  claim if succeeds {
+    every bolt in bolts { result.bolts.get(bolt.0) == bolt.1 }
+  }
+
+  claim if succeeds { result.bolts.size == bolts.size }
+
   var positions = Map<Name, Position>(), names = Map<Position, Name>()
-  for (name, position) in bolts {
+  for at, (name, position) in bolts {
+    invariant every known, _ in positions {
+      any i in 0..at { bolts[i].0 == known }
+    }
+
+    invariant every known, _ in names {
+      any i in 0..at { bolts[i].1 == known }
+    }
+
+    invariant every i in 0..at {
+      positions.get(bolts[i].0) == bolts[i].1 and names.has(bolts[i].1)
+    }
+
+    invariant every known, place in positions { names.get(place) == known }
+
     if positions.put(name, position) is not none { fail :repeated_bolt(name) }
     if names.put(position, name) is some(first) { fail :same_position(first, name) }
   }
@@ -71,7 +100,8 @@ pub fn Ledger.new() -> Ledger { Ledger {} }
 pub fn Ledger.add_wall(edit self, name: Name, take wall: Wall) fails Refusal {
   claim fails == (old @walls).has(name)
   claim if fails { identical(self, old self) }
-  claim identical(@placements, old @placements)
+  claim if succeeds { identical(@walls.get(name), some(wall)) }
+  claim @differs_only_in_wall(name, old self)
 
   if @walls.has(name) { fail :wall_exists(name) }
   @walls[name] = wall
@@ -81,7 +111,8 @@ pub fn Ledger.add_wall(edit self, name: Name, take wall: Wall) fails Refusal {
 pub fn Ledger.add_hold(edit self, name: Name, take footprint: Footprint) fails Refusal {
   claim fails == (old @footprints).has(name)
   claim if fails { identical(self, old self) }
-  claim identical(@placements, old @placements)
+  claim if succeeds { @footprints.get(name) == footprint }
+  claim @differs_only_in_footprint(name, old self)
 
   if @footprints.has(name) { fail :hold_exists(name) }
   @footprints[name] = footprint
@@ -89,8 +120,9 @@ pub fn Ledger.add_hold(edit self, name: Name, take footprint: Footprint) fails R
 
 // Drops the record of a wall that has no holds on it.
 pub fn Ledger.forget_wall(edit self, name: Name) fails Refusal {
+  claim succeeds == ((old @walls).has(name) and (old self).has_nothing_on(name))
   claim if fails { identical(self, old self) } else { not @walls.has(name) }
-  claim identical(@placements, old @placements)
+  claim @differs_only_in_wall(name, old self)
 
   if not @walls.has(name) { fail :unknown_wall(name) }
   if @placements.any((_, placed) => placed.spot.wall == name) { fail :wall_in_use(name) }
@@ -99,8 +131,9 @@ pub fn Ledger.forget_wall(edit self, name: Name) fails Refusal {
 
 // Drops the record of a hold that isn't on a wall, such as one that broke or was measured wrongly.
 pub fn Ledger.forget_hold(edit self, name: Name) fails Refusal {
+  claim succeeds == ((old @footprints).has(name) and not (old @placements).has(name))
   claim if fails { identical(self, old self) } else { not @footprints.has(name) }
-  claim identical(@placements, old @placements)
+  claim @differs_only_in_footprint(name, old self)
 
   if not @footprints.has(name) { fail :unknown_hold(name) }
   if @placements.get(name) is some(placed) {
@@ -296,6 +329,26 @@ spec fn Ledger.differs_only_in(self, hold: Name, before: Ledger) -> Bool {
     and every other: Name {
       other == hold or identical(@placements.get(other), before.placements.get(other))
     }
+}
+
+spec fn Ledger.differs_only_in_wall(self, wall: Name, before: Ledger) -> Bool {
+  identical(@footprints, before.footprints)
+    and identical(@placements, before.placements)
+    and every other: Name {
+      other == wall or identical(@walls.get(other), before.walls.get(other))
+    }
+}
+
+spec fn Ledger.differs_only_in_footprint(self, hold: Name, before: Ledger) -> Bool {
+  identical(@walls, before.walls)
+    and identical(@placements, before.placements)
+    and every other: Name {
+      other == hold or @footprints.get(other) == before.footprints.get(other)
+    }
+}
+
+spec fn Ledger.has_nothing_on(self, wall: Name) -> Bool {
+  every _, placed in @placements { placed.spot.wall != wall }
 }
 
 spec fn Ledger.is_moved(self, hold: Name, spot: Spot, before: Ledger) -> Bool {
