@@ -35,7 +35,7 @@ fn Bounds.meets(self, other: Bounds) -> Bool {
 }
 
 // A straight line between two corners, with both ends.
-data Edge { start: Point, end: Point }
+pub data Edge { start: Point, end: Point }
 
 fn Edge.bounds(self) -> Bounds {
   Bounds {
@@ -99,7 +99,7 @@ fn Edge.crosses_ray(self, point: Point) -> Bool {
 }
 
 // A polygon, which may be concave. It covers its border and all that's inside.
-pub type Outline { edges: List<Edge>, bounds: Bounds }
+pub type Outline { pub readonly edges: List<Edge>, bounds: Bounds }
   claim @edges.size >= 3
   claim every edge in @edges { @bounds.has(edge.start) and @bounds.has(edge.end) }
 
