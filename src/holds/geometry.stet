@@ -1,5 +1,6 @@
 // Flat outlines on a grid, and whether two of them overlap. It's all integer arithmetic, so the
 // answers are exact even where edges graze or run along each other.
+part plane, proofs/edges
 
 // This is as wide as it can be while a cross product still fits in an Int.
 pub type Coordinate = Int where -1_000_000_000 <= it <= 1_000_000_000
@@ -64,31 +65,16 @@ fn Edge.meets(self, other: Edge) -> Bool {
     and not other.has_on_one_side(self)
 }
 
-// No crossing is missed, even between the points of the grid. The two `require` lines say that
-// `s / parts` of the way along `a` is the same spot as `t / parts` of the way along `b`.
-pub proof fn edges_with_a_common_point_meet(a: Edge, b: Edge, s: Int, t: Int, parts: Int) {
-  require parts > 0, 0 <= s <= parts, 0 <= t <= parts
-  require a.start.x * (parts - s) + a.end.x * s == b.start.x * (parts - t) + b.end.x * t
-  require a.start.y * (parts - s) + a.end.y * s == b.start.y * (parts - t) + b.end.y * t
+// Two edges are said to meet just when they have a point in common, on the grid or off it.
+pub proof fn meeting_is_a_common_point(a: Edge, b: Edge) {
+  claim a.meets(b) == a.touches(b)
 
-  claim a.meets(b)
-
-  spans_meet(a.start.x, a.end.x, s, b.start.x, b.end.x, t, parts)
-  spans_meet(a.start.y, a.end.y, s, b.start.y, b.end.y, t, parts)
-
-  // The common spot is in line with each edge, so the other's ends can't both be on one side of it.
-  prove a.side(b.start) * (parts - t) + a.side(b.end) * t == 0
-  prove b.side(a.start) * (parts - s) + b.side(a.end) * s == 0
-  spans_meet(a.side(b.start), a.side(b.end), t, 0, 0, 0, parts)
-  spans_meet(b.side(a.start), b.side(a.end), s, 0, 0, 0, parts)
-}
-
-// The same in one dimension.
-proof fn spans_meet(a0: Int, a1: Int, s: Int, b0: Int, b1: Int, t: Int, parts: Int) {
-  require parts > 0, 0 <= s <= parts, 0 <= t <= parts
-  require a0 * (parts - s) + a1 * s == b0 * (parts - t) + b1 * t
-
-  claim min(a0, a1) <= max(b0, b1) and min(b0, b1) <= max(a0, a1)
+  if a.meets(b) { edges_that_meet_touch(a, b) }
+  prove every place: Place {
+    if a.passes_through(place) and b.passes_through(place) { a.meets(b) }
+  } by {
+    touching_edges_meet(a, b, place)
+  }
 }
 
 // Whether the edge crosses the ray that runs right from the point. A corner that's level with the
