@@ -11,6 +11,30 @@ test "an outline has to be a polygon around the bolt hole" {
   expect Footprint(corners("-5,0 1,0 5,0")) fails :bolt_hole_outside
 }
 
+// The same outline, begun at each of its corners and drawn each way around.
+fn each_drawing(text: Str) -> List<Position> {
+  drawn = if each(false, true) { corners(text).reversed() } else { corners(text) }
+  first = each(0..drawn.size)
+  List.filled_by(drawn.size, at => drawn[(first + at) % drawn.size])
+}
+
+test "an outline that crosses or touches itself is refused, wherever it begins" {
+  outline = each(
+    "-9,-9 9,-9 9,9 -3,13 3,13 -9,9",        // two edges cross
+    "-9,-9 9,-9 9,9 7,9 5,-9 3,9 -9,9",      // a corner touches an edge
+    "-9,-9 5,-9 5,0 9,-4 9,4 5,0 5,9 -9,9",  // two corners are the same
+    "-9,-9 9,-9 9,0 15,0 12,0 9,9 -9,9",     // an edge doubles back
+  )
+
+  expect Footprint(each_drawing(outline)) fails :tangled
+}
+
+test "an outline that only comes close to itself is accepted, wherever it begins" {
+  outline = each("-9,-9 9,-9 9,9 7,9 5,-8.99 3,9 -9,9", "-9,-9 0,-9 9,-9 9,9 3,9 0,5 -3,9 -9,9")
+  drawn = each_drawing(outline)
+  expect Footprint(drawn).corners == drawn
+}
+
 test "repeated corners are dropped" {
   expect Footprint(corners("-5,-5 5,-5 5,-5 0,5 -5,-5")).corners == corners("-5,-5 5,-5 0,5")
 }

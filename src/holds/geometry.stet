@@ -87,10 +87,13 @@ fn Edge.crosses_ray(self, point: Point) -> Bool {
 // A polygon, which may be concave. It covers its border and all that's inside.
 pub type Outline { pub readonly edges: List<Edge>, bounds: Bounds }
   claim @edges.size >= 3
+  claim is_closed(@edges)
   claim every edge in @edges { @bounds.has(edge.start) and @bounds.has(edge.end) }
 
 // Joins the corners in order, and the last one to the first.
 pub fn Outline.new(corners: Corners) -> Outline {
+  claim result.joins(corners)
+
   edges = List.filled_by(corners.size, at => Edge {
     start: corners[at],
     end: corners[(at + 1) % corners.size],
@@ -117,12 +120,15 @@ pub fn Outline.overlaps(self, other: Outline) -> Bool {
 // Which of two holds was placed first makes no difference.
 pub proof fn overlap_is_mutual(a: Outline, b: Outline) { claim a.overlaps(b) == b.overlaps(a) }
 
-// Whether the border meets itself anywhere but where one edge joins the next.
+// Whether two edges that aren't next to each other cross or touch.
 pub fn Outline.is_tangled(self) -> Bool {
+  claim result == @touches_itself()
+
   for at, edge in @edges {
     // The last edge is next to the first.
     end = if at == 0 { @edges.size - 1 } else { @edges.size }
     for later in at + 2..end {
+      proof meeting_is_a_common_point(edge, @edges[later])
       if edge.meets(@edges[later]) { return true }
     }
   }

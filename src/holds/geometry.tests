@@ -89,3 +89,46 @@ test "a speck overlaps a concave outline just where it overlaps one of its trian
     }
   }
 }
+
+// Whether a chess queen could move from one to the other.
+fn is_queen_move(from: Point, to: Point) -> Bool {
+  across = (to.x - from.x).abs()
+  up = (to.y - from.y).abs()
+  from != to and (across == 0 or up == 0 or across == up)
+}
+
+// The model of a tangle: a walk around the border comes to some point twice. It's for queen's moves
+// between even coordinates, which can only cross on the grid.
+fn revisits_a_point(corners: [Point]) -> Bool {
+  var seen = Set<Point>(), here = corners[corners.size - 1]
+  for corner in corners {
+    while here != corner {
+      here = Point {
+        x: here.x + (corner.x - here.x).sign(),
+        y: here.y + (corner.y - here.y).sign(),
+      }
+
+      if seen.has(here) { return true }
+      seen.add(here)
+    }
+  }
+
+  false
+}
+
+test "every small outline is tangled just when its border comes to a point twice" {
+  board = List.filled_by(9, at => Point { x: at % 3 * 2, y: at / 3 * 2 })
+  var paths: List<List<Point>> = board.map(start => [start])
+  for size in 2..=6 {
+    paths = paths.flat_map(path => {
+      board.filter(next => is_queen_move(path[size - 2], next)).map(next => path + [next])
+    })
+
+    // A triangle has only neighbors for edges. One that's flat has no inside for a bolt hole.
+    for path in paths {
+      if size > 3 and is_queen_move(path[size - 1], path[0]) {
+        expect Outline(path).is_tangled() == revisits_a_point(path)
+      }
+    }
+  }
+}

@@ -20,3 +20,25 @@ spec fn is_between(n: Int, a: Int, b: Int) -> Bool { a <= n <= b or b <= n <= a 
 pub spec fn Edge.touches(self, other: Edge) -> Bool {
   any place: Place { @passes_through(place) and other.passes_through(place) }
 }
+
+// Each edge starts where the one before it ends, and the first starts where the last ends.
+spec fn is_closed(edges: [Edge]) -> Bool {
+  edges.size > 0
+    and edges[0].start == edges[edges.size - 1].end
+    and every at in 1..edges.size { edges[at].start == edges[at - 1].end }
+}
+
+// Its edges are these corners, joined in order.
+pub spec fn Outline.joins(self, corners: [Point]) -> Bool {
+  @edges.size == corners.size and every at, edge in @edges {
+    edge.start == corners[at]
+      and edge.end == corners[if at + 1 < corners.size { at + 1 } else { 0 }]
+  }
+}
+
+// Some two edges have a point in common, though they aren't neighbors.
+pub spec fn Outline.touches_itself(self) -> Bool {
+  any i in 0..@edges.size {
+    any j in i + 1..@edges.size { 1 < j - i < @edges.size - 1 and @edges[i].touches(@edges[j]) }
+  }
+}
