@@ -1,6 +1,6 @@
 // Flat outlines on a grid, and whether two of them overlap. It's all integer arithmetic, so the
 // answers are exact even where edges graze or run along each other.
-part plane, proofs/edges
+part plane, proofs/edges, proofs/inside
 
 // This is as wide as it can be while a cross product still fits in an Int.
 pub type Coordinate = Int where -1_000_000_000 <= it <= 1_000_000_000
@@ -138,7 +138,13 @@ pub fn Outline.is_tangled(self) -> Bool {
 
 // Whether the point is inside, and not on the border.
 pub fn Outline.surrounds(self, point: Point) -> Bool {
+  claim result == (@has_inside(point.place()) and not @has_on_border(point.place()))
+
   dot = Edge { start: point, end: point }
+  prove every edge in @edges { edge.meets(dot) == edge.passes_through(point.place()) } by {
+    meeting_a_dot(edge, point)
+  }
+
   @encloses(point) and not @edges.any(edge => edge.meets(dot))
 }
 
@@ -150,5 +156,8 @@ fn Outline.border_meets(self, other: Outline) -> Bool {
 
 // For a point on the border, this may give either answer.
 fn Outline.encloses(self, point: Point) -> Bool {
+  claim result == @has_inside(point.place())
+
+  proof count_same(@edges, edge => edge.crosses_ray(point), edge => edge.is_right_of(point.place()))
   @edges.count(edge => edge.crosses_ray(point)) % 2 == 1
 }

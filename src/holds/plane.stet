@@ -42,3 +42,21 @@ pub spec fn Outline.touches_itself(self) -> Bool {
     any j in i + 1..@edges.size { 1 < j - i < @edges.size - 1 and @edges[i].touches(@edges[j]) }
   }
 }
+
+// The edge is level with the place somewhere to its right. An edge's top end doesn't count.
+spec fn Edge.is_right_of(self, place: Place) -> Bool {
+  (low, high) = if @start.y < @end.y { (@start, @end) } else { (@end, @start) }
+  height = place.y - low.y * place.scale
+  0 <= height < (high.y - low.y) * place.scale
+    and (place.x - low.x * place.scale) * (high.y - low.y) < height * (high.x - low.x)
+}
+
+// The usual even-odd rule: going right from the place, one crosses the border an odd number of
+// times.
+pub spec fn Outline.has_inside(self, place: Place) -> Bool {
+  @edges.count(edge => edge.is_right_of(place)) % 2 == 1
+}
+
+pub spec fn Outline.has_on_border(self, place: Place) -> Bool {
+  any edge in @edges { edge.passes_through(place) }
+}

@@ -137,3 +137,7 @@ proof fn edges_that_meet_touch(a: Edge, b: Edge) {
       and a.passes_through(a.start.place())
   }
 }
+
+proof fn meeting_a_dot(edge: Edge, point: Point) {
+  claim edge.meets(Edge { start: point, end: point }) == edge.passes_through(point.place())
+}
