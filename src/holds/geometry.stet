@@ -1,6 +1,6 @@
 // Flat outlines on a grid, and whether two of them overlap. It's all integer arithmetic, so the
 // answers are exact even where edges graze or run along each other.
-part plane, proofs/edges, proofs/inside
+part plane, proofs/edges, proofs/inside, proofs/overlap
 
 // This is as wide as it can be while a cross product still fits in an Int.
 pub type Coordinate = Int where -1_000_000_000 <= it <= 1_000_000_000
@@ -115,6 +115,18 @@ pub fn Outline.overlaps(self, other: Outline) -> Bool {
 
   // If the borders never meet, one outline is either wholly inside the other or wholly outside.
   @border_meets(other) or @encloses(other.edges[0].start) or other.encloses(@edges[0].start)
+}
+
+// Two outlines are said to overlap just when some point of the plane is under both of them.
+pub proof fn overlap_is_a_common_point(a: Outline, b: Outline) {
+  claim a.overlaps(b) == a.shares_a_point_with(b)
+
+  if a.overlaps(b) { overlap_is_real(a, b) }
+  prove every place: Place {
+    if a.covers(place) and b.covers(place) { a.overlaps(b) }
+  } by {
+    common_point_is_found(a, b, place)
+  }
 }
 
 // Which of two holds was placed first makes no difference.

@@ -60,3 +60,11 @@ pub spec fn Outline.has_inside(self, place: Place) -> Bool {
 pub spec fn Outline.has_on_border(self, place: Place) -> Bool {
   any edge in @edges { edge.passes_through(place) }
 }
+
+pub spec fn Outline.covers(self, place: Place) -> Bool {
+  @has_on_border(place) or @has_inside(place)
+}
+
+pub spec fn Outline.shares_a_point_with(self, other: Outline) -> Bool {
+  any place: Place { @covers(place) and other.covers(place) }
+}
