@@ -16,6 +16,7 @@
 
 ## Other rules
 - Names are compared exactly, so `Red` and `red` are two routes. A name can't be empty, have a space at either end or have control characters.
+- The command also refuses to give out a name with another kind of space at either end, such as a no-break one. The library allows those, and a ledger that has one is still read.
 - A route exists for as long as it has a hold, and may span walls. Sharing a hold with a route that has it already changes nothing.
 - `turn` sets the angle, and doesn't add to it. `move` keeps the angle unless it's given one.
 - `remove --route` takes a hold off just that route. It comes off the wall if no other route uses it.

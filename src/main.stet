@@ -5,6 +5,7 @@ must only panic explicitly
 import cli
 import io
 import system
+import unicode
 import ./holds/footprint { BadFootprint, Footprint }
 import ./holds/ledger { Ledger, Name, Spot, Wall }
 import ./holds/refusal { Refusal }
@@ -20,13 +21,13 @@ data Options {
 }
 
 type Command =
-  | add_wall(wall: Name, bolts: Bolts)  // record a wall, with each bolt as NAME=X,Y
+  | add_wall(wall: NewName, bolts: Bolts)  // record a wall, with each bolt as NAME=X,Y
   // record a hold's outline, with its bolt hole at 0,0
-  | add_hold(hold: Name, corners: List<Position>)
+  | add_hold(hold: NewName, corners: List<Position>)
   | place(hold: Name, wall: Name, bolt: Name, Place)  // bolt a hold on for a route
   | turn(hold: Name, angle: Degrees)  // set a hold's angle
   | move(hold: Name, wall: Name, bolt: Name, Move)  // move a hold to a bolt on any wall
-  | share(hold: Name, route: Name)  // add a placed hold to another route
+  | share(hold: Name, route: NewName)  // add a placed hold to another route
   | remove(hold: Name, Remove)  // take a hold off its wall, and all of its routes
   | take_down(route: Name)  // take down a route, leaving the holds that others use
   | forget_wall(wall: Name)  // drop the record of an empty wall
@@ -36,7 +37,7 @@ type Command =
   | walls  // list each wall's bolts
 
 data Place {
-  route: Name,         // the route that it's for, which may be a new one
+  route: NewName,      // the route that it's for, which may be a new one
   angle: Degrees = 0,  // how far to turn it
 }
 
@@ -53,8 +54,12 @@ Place is cli.Cli { route as "--route NAME", angle as "--angle DEGREES" }
 Move is cli.Cli { angle as "--angle DEGREES" }
 Remove is cli.Cli { route as "--route NAME" }
 
+// A pasted name may end in a no-break space, and would then look just like another. A Name allows
+// that, since a saved ledger may have one and still has to be read.
+type NewName = Name where unicode.trim(it) == it, "can't have a space at either end"
+
 type Bolts = List<Bolt> where it.size > 0
-data Bolt { name: Name, position: Position }
+data Bolt { name: NewName, position: Position }
 
 Bolt is Shown, FromText {
   misfit = "must be NAME=X,Y, in millimeters up to 1000000, with at most 2 decimal places"
@@ -63,7 +68,7 @@ Bolt is Shown, FromText {
 
   fn read(text: Str) -> Bolt? {
     (name, position) = text.cut_last('=')
-    Bolt { name: try Name.of(name), position: try Position.read(try position) }
+    Bolt { name: try NewName.of(name), position: try Position.read(try position) }
   }
 }
 

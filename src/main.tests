@@ -117,6 +117,29 @@ test "a malformed command line exits with 2" with scenarios {
   })
 }
 
+test "a new name can't begin or end with a space of any kind" with scenarios {
+  name = each("\u{a0}", "red\u{a0}", "\u{3000}red")
+  with_gym(() => {
+    for command in [
+      "add-wall '{name}' a=0,0",
+      "add-wall roof '{name}=0,0'",
+      "add-hold '{name}' -5,-5 5,-5 0,5",
+      "place rail slab a --route '{name}'",
+      "share jug '{name}'",
+    ] {
+      expect run_command(command).exit_code == 2
+    }
+  })
+}
+
+test "a ledger that was saved with such a name can still be used" with scenarios {
+  with_gym(() => {
+    saved = read_file("holds.json") else panic("the gym was saved")
+    write_file("holds.json", saved.replace("\"red\"", "\"red\u{a0}\""))
+    expect run_command("take-down 'red\u{a0}'") == prints(["jug: in storage"])
+  })
+}
+
 test "--ledger names another file" with scenarios {
   with_gym(() => {
     expect run_command("--ledger annex.json walls")
