@@ -13,6 +13,10 @@ import ./holds/storage { Damaged }
 import ./holds/units { Degrees, Position }
 import ./report
 
+// Every write goes through `io.update`, which takes turns with other runs and replaces a file
+// whole.
+claim never uses files except [files.read, io.update]
+
 // Tracks the climbing holds on a gym's walls. Positions are X,Y in millimeters, and angles are in
 // degrees, counterclockwise. Both can have two decimal places.
 data Options {
@@ -132,6 +136,9 @@ fn load(path: Path) -> Ledger { storage.decode(io.read(path)) }
 
 // Runs take turns here, and the file is replaced whole, and only if the change succeeds.
 fn change<E>(path: Path, apply: pure fn(edit Ledger) -> Text fails E) -> Text {
+  // There's no message to print unless the change was saved.
+  claim if succeeds { io.update returned _ }
+
   var message = ""
   io.update(path, contents => {
     var ledger = if contents is some(saved) { storage.decode(saved) } else { Ledger() }

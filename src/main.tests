@@ -177,7 +177,20 @@ test "two commands at once act as if one ran after the other" with scenarios {
   with_gym(() => check_concurrent(first.arguments, second.arguments, reads: ["holds"]))
 }
 
+test "two first changes at once are both kept, though there's no file yet" with scenarios {
+  second = each("add-wall slab a=0,0", "add-wall cave b=1,1")
+  scenarios.run(main, autostart: false, () => {
+    check_concurrent("add-wall cave a=0,0", second, reads: ["walls"])
+  })
+}
+
 test "whatever fails, the ledger is the old one or the new one" with scenarios {
   command = each("place rail slab a --route blue", "move jug slab a", "take-down red")
   with_gym(() => check_all_or_nothing(command, reads: ["holds"]))
+}
+
+test "whatever fails, the first change leaves a whole ledger or none" with scenarios {
+  scenarios.run(main, autostart: false, () => {
+    check_all_or_nothing("add-wall cave a=0,0", reads: ["walls"])
+  })
 }

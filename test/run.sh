@@ -32,3 +32,15 @@ expect_text err 'no such file or folder'
 
 expect_exit 0 "$PROGRAM" --help
 expect_text out usage
+
+# Real processes take turns too: of twenty that want one bolt, one gets it, and no change is lost.
+mkdir rush
+cd rush
+for n in $(seq 20); do "$PROGRAM" add-hold "h$n" -5,-5 5,-5 0,5 > /dev/null & done
+"$PROGRAM" add-wall cave a=0,0 > /dev/null
+wait
+for n in $(seq 20); do "$PROGRAM" place "h$n" cave a --route red > "placed$n" 2> /dev/null & done
+wait
+expect_exit 0 "$PROGRAM" holds
+[ "$(wc -l < out)" = 20 ] && [ "$(grep -c 'in storage' out)" = 19 ] || { cat out; exit 1; }
+[ "$(cat placed*)" = "$(grep 'bolt a' out)" ] || { cat placed*; exit 1; }
