@@ -45,7 +45,27 @@ test "a refusal says why, and leaves the file alone" with scenarios {
     expect run_command("add-hold bow -5,-5 9,5 9,-5 -5,5")
       == refused("the outline crosses or touches itself")
     expect run_command("add-wall roof a=0,0 a=1,1") == refused("bolt a is listed twice")
+    expect run_command("add-wall slab c=0,0") == refused("there's already a wall named slab")
+    expect run_command("add-hold jug -5,-5 5,-5 0,5") == refused("there's already a hold named jug")
     expect read_file("holds.json") == before
+  })
+}
+
+test "a refusal names all the holds in the way" with scenarios {
+  with_gym(() => {
+    _ = run_command("place crimp cave a --route blue")
+    expect run_command("place rail cave a --route green") == refused("crimp, jug are in the way")
+  })
+}
+
+// The rail's lower edge touches the jug's corner at twice the arctangent of 1/9, or 12.68 degrees.
+test "a fraction of a degree decides a turn, and is kept" with scenarios {
+  with_gym(() => {
+    _ = run_command("place rail cave a --route blue --angle 90")
+    expect run_command("turn rail 12.66") == refused("jug is in the way")
+    rail = "rail: wall cave, bolt a, 12.7 degrees, on blue"
+    expect run_command("turn rail 12.7") == prints([rail])
+    expect run_command("holds").stdout.contains(rail)
   })
 }
 
