@@ -153,10 +153,6 @@ pub fn Outline.surrounds(self, point: Point) -> Bool {
   claim result == (@has_inside(point.place()) and not @has_on_border(point.place()))
 
   dot = Edge { start: point, end: point }
-  prove every edge in @edges { edge.meets(dot) == edge.passes_through(point.place()) } by {
-    meeting_a_dot(edge, point)
-  }
-
   @encloses(point) and not @edges.any(edge => edge.meets(dot))
 }
 

@@ -284,6 +284,10 @@ pub fn Ledger.routes(self) -> Map<Name, List<Name>> {
 // Returns what the hold would cover at that spot, or fails if it can't go there.
 fn Ledger.clear_outline(self, hold: Name, spot: Spot) -> Outline fails Refusal {
   claim succeeds == @fits(hold, spot)
+  claim if succeeds {
+    result == @footprints[hold].outline_at(@walls[spot.wall].bolts[spot.bolt], spot.angle)
+  }
+
   claim if fails Refusal(refusal) { @is_explained_by(refusal, hold, spot) }
 
   footprint = @footprints.get(hold) else fail :unknown_hold(hold)

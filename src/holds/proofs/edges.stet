@@ -15,8 +15,10 @@ pub proof fn edges_with_a_common_point_meet(a: Edge, b: Edge, s: Int, t: Int, pa
 
   // The common spot is in line with each edge, so the other's ends can't both be on one side of it.
   prove a.side(b.start) * (parts - t) + a.side(b.end) * t == 0
-  prove b.side(a.start) * (parts - s) + b.side(a.end) * s == 0
   spans_meet(a.side(b.start), a.side(b.end), t, 0, 0, 0, parts)
+
+  // And the same the other way around.
+  prove b.side(a.start) * (parts - s) + b.side(a.end) * s == 0
   spans_meet(b.side(a.start), b.side(a.end), s, 0, 0, 0, parts)
 }
 
@@ -86,10 +88,6 @@ proof fn equal_shares(n: Int, scale: Int, a0: Int, a1: Int, s: Share, b0: Int, b
   spec left = a0 * (s.parts * t.parts - s.done * t.parts) + a1 * (s.done * t.parts)
   spec right = b0 * (s.parts * t.parts - t.done * s.parts) + b1 * (t.done * s.parts)
   claim left == right
-
-  prove left * scale == n * s.parts * t.parts
-  prove right * scale == n * s.parts * t.parts
-  scaling_keeps_order(left, right, scale)
 }
 
 // Edges that aren't parallel touch, unless one has the other on one side.
@@ -97,8 +95,7 @@ proof fn crossing_edges_touch(a: Edge, b: Edge) {
   require not a.has_on_one_side(b), not b.has_on_one_side(a), b.side(a.start) != b.side(a.end)
   claim a.touches(b)
 
-  prove b.side(a.start) - b.side(a.end) == a.side(b.end) - a.side(b.start)
-
+  // Each edge gets to the crossing where its side of the other comes to 0.
   s = share_of(b.side(a.start), b.side(a.start) - b.side(a.end))
   t = share_of(a.side(b.start), a.side(b.start) - a.side(b.end))
   place = Place {
@@ -125,19 +122,12 @@ proof fn edges_that_meet_touch(a: Edge, b: Edge) {
   if b.side(a.start) != b.side(a.end) {
     crossing_edges_touch(a, b)
   } else {
-    prove b.side(a.start) - b.side(a.end) == a.side(b.end) - a.side(b.start)
+    // They lie on one line and their bounds meet, so one has an end on the other.
     in_line_and_level_is_on(a, b.start)
     in_line_and_level_is_on(a, b.end)
     in_line_and_level_is_on(b, a.start)
     prove a.passes_through(b.start.place())
       or a.passes_through(b.end.place())
       or b.passes_through(a.start.place())
-    prove b.passes_through(b.start.place())
-      and b.passes_through(b.end.place())
-      and a.passes_through(a.start.place())
   }
-}
-
-proof fn meeting_a_dot(edge: Edge, point: Point) {
-  claim edge.meets(Edge { start: point, end: point }) == edge.passes_through(point.place())
 }

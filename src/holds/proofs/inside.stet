@@ -59,14 +59,9 @@ proof fn sweep_whole_way(path: Ends, edge: Ends) {
   spec end_is_swept = sweeps(path.from, path.to, edge.to, edge.to_side)
   claim (crossed_before == crossed_after) == (start_is_swept == end_is_swept)
 
-  prove path.to_side * (path.from - edge.from) - path.from_side * (path.to - edge.from)
-    == edge.from_side * (edge.to - edge.from)
+  // This is `matches`, with heights measured from the edge's end.
   prove path.to_side * (path.from - edge.to) - path.from_side * (path.to - edge.to)
     == edge.to_side * (edge.to - edge.from)
-  prove edge.from_side * (edge.to - path.from) - edge.to_side * (edge.from - path.from)
-    == path.from_side * (path.from - path.to)
-  prove edge.from_side * (edge.to - path.to) - edge.to_side * (edge.from - path.to)
-    == path.to_side * (path.from - path.to)
 }
 
 // The same for a point that stops part of the way along, at a place with this offset from the edge.
@@ -102,25 +97,7 @@ proof fn sweep_part_way(path: Ends, edge: Ends, place: Place, share: Share, offs
 
   prove if path.is_on_one_side() { short.is_on_one_side() }
   prove short.to_side.sign() == offset.sign()
-  prove crossed_before == crosses(scaled.from, scaled.to, short.from, short.from_side)
-  if done == 0 {
-    prove short.to == short.from
-    prove short.to_side.sign() == path.from_side.sign()
-  } else {
-    prove scaled.from_side.sign() == edge.from_side.sign()
-    prove scaled.to_side.sign() == edge.to_side.sign()
-    prove short.from_side.sign() == path.from_side.sign()
-    prove short.matches(scaled)
-    sweep_whole_way(short, scaled)
-  }
-}
-
-proof fn offset_along(path: Edge, place: Place, share: Share, edge: Edge) {
-  require path.reaches(place, share)
-
-  spec rest = share.parts - share.done
-  claim edge.offset(place) * share.parts
-    == (edge.side(path.start) * rest + edge.side(path.end) * share.done) * place.scale
+  if done > 0 { sweep_whole_way(short, scaled) }
 }
 
 // Whether the ray sweeps over the corner as its point goes from this edge's start to the place.
@@ -133,18 +110,14 @@ proof fn sweep_past_edge(path: Edge, place: Place, edge: Edge) {
   claim (edge.is_right_of(path.start.place()) == edge.is_right_of(place))
     == (path.sweeps_over(edge.start, place) == path.sweeps_over(edge.end, place))
 
-  prove path.seen_from(edge).matches(edge.seen_from(path))
-
   if not path.seen_from(edge).never_crosses(edge.seen_from(path)) {
     crossing_edges_touch(path, edge)
   }
 
   share = path.share_at(place)
   passing_is_reaching(path, place)
-  offset_along(path, place, share, edge)
   sweep_part_way(path.seen_from(edge), edge.seen_from(path), place, share, edge.offset(place))
   right_by_offset(edge, place)
-  right_by_offset(edge, path.start.place())
 }
 
 // Along a chain of edges, let `f` and `g` differ on just those that have one marked end. Then only

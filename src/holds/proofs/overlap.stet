@@ -28,7 +28,8 @@ proof fn overlap_is_real(a: Outline, b: Outline) {
   claim a.shares_a_point_with(b)
 
   meeting_borders_touch(a, b)
-  prove a.edges[0].passes_through(a.edges[0].start.place())
+
+  // The common point is a corner that's enclosed, or a point where the borders touch.
   prove b.edges[0].passes_through(b.edges[0].start.place())
   prove a.covers(a.edges[0].start.place()) and b.covers(b.edges[0].start.place())
   prove every place: Place {
@@ -122,10 +123,6 @@ proof fn no_farther_is_transitive(a: Edge, b: Edge, c: Edge, place: Place) {
 proof fn fractions_in_order(a: Int, p: Int, b: Int, q: Int, c: Int, r: Int) {
   require p >= 0, q > 0, r >= 0, a * q <= b * p, b * r <= c * q
   claim a * r <= c * p
-
-  mul_monotonic(a * q, b * p, r)
-  mul_monotonic(b * r, c * q, p)
-  scaling_keeps_order(a * r, c * p, q)
 }
 
 proof fn some_edge_is_first(edges: [Edge], place: Place) {
@@ -143,13 +140,9 @@ proof fn some_edge_is_first(edges: [Edge], place: Place) {
         } by {
           if other.is_right_of(place) { no_farther_is_transitive(last, best, other, place) }
         }
-
-        prove last.is_first(edges, place)
       } else {
         prove best.is_first(edges, place)
       }
-    } else {
-      prove if last.is_right_of(place) { last.is_first(edges, place) }
     }
   }
 }
@@ -180,7 +173,6 @@ proof fn edge_is_still_ahead(first: Edge, edge: Edge, place: Place) {
   spec hit = first.hit_from(place)
   claim edge.passes_through(hit) or edge.is_right_of(hit) == edge.is_right_of(place)
 
-  right_by_offset(first, place)
   right_by_offset(edge, place)
   right_by_offset(edge, hit)
   prove first.run(place) > 0
@@ -205,8 +197,6 @@ proof fn first_hit_is_covered(outline: Outline, first: Edge, place: Place) {
     prove every edge in outline.edges { edge.is_right_of(hit) == edge.is_right_of(place) } by {
       edge_is_still_ahead(first, edge, place)
     }
-
-    count_same(outline.edges, edge => edge.is_right_of(hit), edge => edge.is_right_of(place))
   }
 }
 
@@ -217,13 +207,14 @@ proof fn one_encloses_the_other(a: Outline, b: Outline, place: Place) {
   prove not borders_touch(b, a)
 
   if a.has_on_border(place) {
+    // The place is on one border already.
     border_is_enclosed(a, b, place)
   } else if b.has_on_border(place) {
+    // Or it's on the other.
     border_is_enclosed(b, a, place)
   } else {
+    // It's inside both, so go right to the first edge of either.
     edges = a.edges + b.edges
-    count_range(a.edges, edge => edge.is_right_of(place))
-    prove any edge in edges { edge.is_right_of(place) }
     some_edge_is_first(edges, place)
     if edges.find_where(edge => edge.is_first(edges, place)) is some(at) {
       first = edges[at]
