@@ -107,6 +107,24 @@ test "a hold is removed from one route, or from all of them" with scenarios {
   })
 }
 
+test "a hold that's placed for two routes stays up when one is taken down" with scenarios {
+  with_gym(() => {
+    expect run_command("place crimp cave a --route blue --route green")
+      == prints(["crimp: wall cave, bolt a, 0 degrees, on blue, green"])
+    expect run_command("take-down green")
+      == prints(["crimp: wall cave, bolt a, 0 degrees, on blue"])
+  })
+}
+
+test "a hold is removed from each route that's named, or from none of them" with scenarios {
+  with_gym(() => {
+    for route in ["blue", "green"] { _ = run_command("share jug {route}") }
+    expect run_command("remove jug --route red --route pink") == refused("jug isn't on route pink")
+    expect run_command("remove jug --route red --route green")
+      == prints(["jug: wall cave, bolt b, 0 degrees, on blue"])
+  })
+}
+
 test "a wall or a hold can be forgotten once it's out of use" with scenarios {
   with_gym(() => {
     expect run_command("forget-wall cave") == refused("wall cave still has holds on it")
