@@ -20,6 +20,7 @@
 - A route exists for as long as it has a hold, and may span walls. Sharing a hold with a route that has it already changes nothing.
 - `turn` sets the angle, and doesn't add to it. `move` keeps the angle unless it's given one.
 - `remove --route` takes a hold off just that route. It comes off the wall if no other route uses it.
+- `place` and `remove` may be given `--route` several times, and act on all of those routes or none. If `--angle` or `--ledger` is repeated, the last one counts.
 - A wall has no edges, so a hold may hang over its end. Holds on different walls never collide.
 - No two bolts of a wall have the same name or position. A wall's bolts and a hold's outline can't be edited: forget the wall once it's empty, or the hold once it's down, and add it again.
 - An outline is refused if it crosses or touches itself, or if the bolt hole isn't strictly inside it. A corner that's repeated in a row, or at both ends, counts once.

@@ -41,7 +41,7 @@ type Command =
   | walls  // list each wall's bolts
 
 data Place {
-  route: NewName,      // the route that it's for, which may be a new one
+  routes: NewRoutes,   // a route that it's for, which may be a new one
   angle: Degrees = 0,  // how far to turn it
 }
 
@@ -50,18 +50,19 @@ data Move {
 }
 
 data Remove {
-  route: Name?,  // take it off just this route, and leave it up if another uses it
+  routes: List<Name>,  // take it off just this route, and leave it up if another uses it
 }
 
 Options is cli.Cli { ledger as "--ledger FILE", command as "COMMAND" }
-Place is cli.Cli { route as "--route NAME", angle as "--angle DEGREES" }
+Place is cli.Cli { routes as "--route NAME", angle as "--angle DEGREES" }
 Move is cli.Cli { angle as "--angle DEGREES" }
-Remove is cli.Cli { route as "--route NAME" }
+Remove is cli.Cli { routes as "--route NAME" }
 
 // A pasted name may end in a no-break space, and would then look just like another. A Name allows
 // that, since a saved ledger may have one and still has to be read.
 type NewName = Name where unicode.trim(it) == it, "can't have a space at either end"
 
+type NewRoutes = List<NewName> where it.size > 0
 type Bolts = List<Bolt> where it.size > 0
 data Bolt { name: NewName, position: Position }
 
@@ -88,7 +89,8 @@ fn run(command: Command, path: Path) -> Text {
       report.hold(ledger, hold)
     })
     :place(hold, wall, bolt, place) => change(path, (edit ledger) => {
-      ledger.place(hold, Spot { wall, bolt, angle: place.angle }, place.route)
+      ledger.place(hold, Spot { wall, bolt, angle: place.angle }, place.routes[0])
+      for route in place.routes[1..] { ledger.share(hold, route) }
       report.hold(ledger, hold)
     })
     :turn(hold, angle) => change(path, (edit ledger) => {
@@ -104,14 +106,19 @@ fn run(command: Command, path: Path) -> Text {
       ledger.share(hold, route)
       report.hold(ledger, hold)
     })
-    :remove(hold, Remove { route: some(route) }) => change(path, (edit ledger) => {
-      ledger.release(hold, route)
-      report.hold(ledger, hold)
-    })
-    :remove(hold, Remove { route: none }) => change(path, (edit ledger) => {
+    :remove(hold, Remove { routes: [] }) => change(path, (edit ledger) => {
       routes = report.routes_of(ledger.placement(hold))
       ledger.remove(hold)
       "{hold}: in storage, and no longer on {routes}\n"
+    })
+    :remove(hold, Remove { routes }) => change(path, (edit ledger) => {
+      // This comes first, or a release could take the hold down and hide the real mistake.
+      for route in routes {
+        if not ledger.placement(hold).routes.has(route) { fail Refusal.not_on_route(hold, route) }
+      }
+
+      for route in Set.of(routes) { ledger.release(hold, route) }
+      report.hold(ledger, hold)
     })
     :take_down(route) => change(path, (edit ledger) => {
       holds = ledger.holds_on(route)

@@ -118,6 +118,7 @@ test "a hold that's placed for two routes stays up when one is taken down" with 
 
 test "a hold is removed from each route that's named, or from none of them" with scenarios {
   with_gym(() => {
+    expect run_command("remove jug --route red --route pink") == refused("jug isn't on route pink")
     for route in ["blue", "green"] { _ = run_command("share jug {route}") }
     expect run_command("remove jug --route red --route pink") == refused("jug isn't on route pink")
     expect run_command("remove jug --route red --route green")
