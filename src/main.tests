@@ -179,6 +179,26 @@ test "a ledger that was saved with such a name can still be used" with scenarios
   })
 }
 
+test "a hold can't be recorded twice under names that look the same" with scenarios {
+  with_gym(() => {
+    expect run_command("add-hold 'jug\u{200b}' -5,-5 5,-5 0,5")
+      == refused(`jug\u{200b} looks just like jug, which is spelled differently`)
+  })
+}
+
+test "an accent that's typed another way doesn't start a second route" with scenarios {
+  with_gym(() => {
+    _ = run_command("share jug d\u{e9}vers")
+    expect run_command("place crimp cave a --route de\u{301}vers")
+      == refused(`de\u{301}vers looks just like d\u{e9}vers, which is spelled differently`)
+  })
+}
+
+test "a new name has to show something" with scenarios {
+  name = each("\u{200b}", "\u{feff} \u{ad}")
+  with_gym(() => { expect run_command("share jug '{name}'").exit_code == 2 })
+}
+
 test "--ledger names another file" with scenarios {
   with_gym(() => {
     expect run_command("--ledger annex.json walls")
