@@ -1,0 +1,94 @@
+// Tries each way of giving out a name, with names that do and don't look like one that's in use.
+import server/scenarios { read_file, run_command, write_file }
+import ./main
+
+// Each takes the first name, and then tries to give out the second beside it.
+type Use = wall | bolt | hold | placed_route | shared_route | two_routes
+
+const triangle = "-5,-5 5,-5 0,5"
+
+fn Use.commands(self, first: Str, second: Str) -> List<Text> {
+  match self {
+    :wall => ["add-wall '{first}' a=0,0", "add-wall '{second}' a=0,0"]
+    :bolt => ["add-wall roof '{first}=0,0' '{second}=1,1'"]
+    :hold => ["add-hold '{first}' {triangle}", "add-hold '{second}' {triangle}"]
+    :placed_route => ["share jug '{first}'", "place crimp cave b --route '{second}'"]
+    :shared_route => ["place crimp cave b --route '{first}'", "share jug '{second}'"]
+    :two_routes => ["place crimp cave b --route '{first}' --route '{second}'"]
+  }
+}
+
+fn with_gym(scene: fn()) {
+  scenarios.run(main.main, autostart: false, () => {
+    _ = run_command("add-wall cave a=0,0 b=100,0")
+    for hold in ["jug", "crimp"] { _ = run_command("add-hold {hold} {triangle}") }
+    expect run_command("place jug cave a --route red").exit_code == 0
+    scene()
+  })
+}
+
+fn expect_second_name(use: Use, first: Str, second: Str, is_accepted: Bool) {
+  commands = use.commands(first, second)
+  with_gym(() => {
+    for command in commands[..commands.size - 1] { expect run_command(command).exit_code == 0 }
+    before = read_file("holds.json")
+    expect run_command(commands[commands.size - 1]).exit_code == if is_accepted { 0 } else { 1 }
+    expect (read_file("holds.json") != before) == is_accepted
+  })
+}
+
+table Unseen         | text: Str {
+  nothing            | ""
+  soft_hyphen        | "\u{ad}"
+  zero_width_space   | "\u{200b}"
+  joiner             | "\u{200d}"
+  word_joiner        | "\u{2060}"
+  variation_selector | "\u{fe0f}"
+  byte_order_mark    | "\u{feff}"
+  tag                | "\u{e0041}"
+}
+
+table Gap  | text: Str {
+  space    | " "
+  doubled  | "  "
+  no_break | "\u{a0}"
+  narrow   | "\u{202f}"
+}
+
+// One of the ways to write what a reader sees as "le dé".
+data Spelling { unseen: [Unseen; 4], gap: Gap, has_separate_accent: Bool }
+
+fn Spelling.written(self) -> Text {
+  [a, b, c, d] = @unseen
+  ending = if @has_separate_accent { "e{d.text}\u{301}" } else { "\u{e9}{d.text}" }
+  "{a.text}l{b.text}e{@gap.text}{c.text}d{ending}"
+}
+
+test "no two names of one kind look the same" (use: Use, a: Spelling, b: Spelling) with scenarios {
+  if a.written() != b.written() {
+    expect_second_name(use, a.written(), b.written(), is_accepted: false)
+  }
+}
+
+test "a name that looks different is accepted, in any script" with scenarios {
+  (first, second) = each(
+    ("Blue", "blue"),
+    ("le dé", "le de"),
+    ("le dé", "ledé"),
+    ("V2", "V²"),
+    ("🧗\u{200d}♀\u{fe0f}", "🧗\u{200d}♂\u{fe0f}"),
+    ("می\u{200c}رود", "赤\u{3000}一"),
+  )
+
+  expect_second_name(each(Use.all), first, second, is_accepted: true)
+}
+
+test "a ledger that already has names that look the same can still be used" with scenarios {
+  with_gym(() => {
+    saved = read_file("holds.json") else panic("the gym was saved")
+    write_file("holds.json", saved.replace("\"red\"", "\"red\",\"red\u{200b}\""))
+    expect run_command("place crimp cave b --route red --route 'red\u{200b}'").exit_code == 0
+    expect run_command("take-down 'red\u{200b}'").exit_code == 0
+    expect run_command("routes").stdout == "red: crimp, jug\n"
+  })
+}
