@@ -5,6 +5,8 @@
 - **Can a hold be on a wall but on no route?** Here it can't. It's placed for a route, and comes down when its last route gives it up.
 - **May one route's setter move or remove a shared hold?** Here they may, and that changes every route that uses it. The command names those routes.
 - **Does a turn need room to swing?** Here it doesn't. Only the final angle is checked, since a hold can be unbolted and put back.
+- **Should the library refuse names that look the same, as the command does?** Here it doesn't, so a program that calls it can record `jug` twice, once with a zero-width space. If it did, a saved ledger with such a pair would need a name changed before it could be read.
+- **Are `Red` and `red` one name?** Here they're two, even in the command, as are names with like letters from different alphabets. So a hold that's added as both `Jug` and `jug` is two holds, and can be in two places.
 
 ## Rules that must always hold
 1. No two holds on a wall overlap or share a bolt, whatever routes they're on.
@@ -16,7 +18,7 @@
 
 ## Other rules
 - Names are compared exactly, so `Red` and `red` are two routes. A name can't be empty, have a space at either end or have control characters.
-- The command also refuses to give out a name with another kind of space at either end, such as a no-break one. The library allows those, and a ledger that has one is still read.
+- The command also refuses to give out a name that's invisible, or has another kind of space at either end, such as a no-break one. Nor may a new name look like another of its kind, by differing only in invisible characters, in the kind or number of spaces in a gap, or in how an accent was typed. The library allows all of those, and a ledger that has them can still be used.
 - A route exists for as long as it has a hold, and may span walls. Sharing a hold with a route that has it already changes nothing.
 - `turn` sets the angle, and doesn't add to it. `move` keeps the angle unless it's given one.
 - `remove --route` takes a hold off just that route. It comes off the wall if no other route uses it.

@@ -5,12 +5,12 @@ must only panic explicitly
 import cli
 import io
 import system
-import unicode
 import ./holds/footprint { BadFootprint, Footprint }
 import ./holds/ledger { Ledger, Name, Spot, Wall }
 import ./holds/refusal { Refusal }
 import ./holds/storage { Damaged }
 import ./holds/units { Degrees, Position }
+import ./names { LookAlike, NewName }
 import ./report
 
 // Every write goes through `io.update`, which takes turns with other runs and replaces a file
@@ -58,10 +58,6 @@ Place is cli.Cli { routes as "--route NAME", angle as "--angle DEGREES" }
 Move is cli.Cli { angle as "--angle DEGREES" }
 Remove is cli.Cli { routes as "--route NAME" }
 
-// A pasted name may end in a no-break space, and would then look just like another. A Name allows
-// that, since a saved ledger may have one and still has to be read.
-type NewName = Name where unicode.trim(it) == it, "can't have a space at either end"
-
 type NewRoutes = List<NewName> where it.size > 0
 type Bolts = List<Bolt> where it.size > 0
 data Bolt { name: NewName, position: Position }
@@ -81,14 +77,18 @@ Bolt is Shown, FromText {
 fn run(command: Command, path: Path) -> Text {
   match command {
     :add_wall(wall, bolts) => change(path, (edit ledger) => {
+      names.check_new([wall], ledger.walls.keys())
+      names.check_new(bolts.map(bolt => bolt.name), [])
       ledger.add_wall(wall, Wall(bolts.map(bolt => (bolt.name, bolt.position))))
       "added wall {wall}, with {bolts.size.with_noun("bolt", "bolts")}\n"
     })
     :add_hold(hold, corners) => change(path, (edit ledger) => {
+      names.check_new([hold], ledger.footprints.keys())
       ledger.add_hold(hold, Footprint(corners))
       report.hold(ledger, hold)
     })
     :place(hold, wall, bolt, place) => change(path, (edit ledger) => {
+      names.check_new(place.routes, ledger.routes().keys())
       ledger.place(hold, Spot { wall, bolt, angle: place.angle }, place.routes[0])
       for route in place.routes[1..] { ledger.share(hold, route) }
       report.hold(ledger, hold)
@@ -103,6 +103,7 @@ fn run(command: Command, path: Path) -> Text {
       report.hold(ledger, hold)
     })
     :share(hold, route) => change(path, (edit ledger) => {
+      names.check_new([route], ledger.routes().keys())
       ledger.share(hold, route)
       report.hold(ledger, hold)
     })
@@ -167,6 +168,7 @@ fn main() -> u8 {
     return match failure {
       Refusal(refusal) => report_error(1, "refused: {refusal}")
       BadFootprint(problem) => report_error(1, "refused: {problem}")
+      LookAlike(twins) => report_error(1, "refused: {twins}")
       Damaged(damage) => report_error(3, "the ledger is damaged: {damage}")
       io.Error(error) => report_error(3, "{error}")
     }

@@ -6,7 +6,7 @@ import ./geometry { Outline, overlap_is_a_common_point }
 import ./refusal { Refusal }
 import ./units { Degrees, Position }
 
-// Names are compared exactly, so they can't have parts that a reader wouldn't see.
+// Names are compared exactly, so two that look the same may still be different names.
 pub type Name = Text
   where is_name(it), "can't be empty, have a space at either end or have control characters"
 

@@ -1,0 +1,42 @@
+// Keeps the command from giving out a name that a reader couldn't tell from another. The library
+// compares names exactly, and doesn't ask this of them, so that any saved ledger can still be read.
+import unicode
+import ./holds/ledger { Name }
+
+pub type NewName = Name
+  where unicode.trim(it) == it and not appearance(it).is_empty(),
+    "can't be invisible or have a space at either end"
+
+pub data LookAlike { name: Name, other: Name }
+
+pub LookAlike is Shown {
+  fn text(self) -> Text {
+    "{spelled_out(@name)} looks just like {spelled_out(@other)}, which is spelled differently"
+  }
+}
+
+// Fails if one of the names is new, and looks like another of them or one that's in use.
+pub fn check_new(names: [Name], in_use: [Name]) fails LookAlike {
+  var seen: Map<Text, Name> = Map.of(in_use, name => (appearance(name), name))
+  for name in names {
+    if in_use.has(name) { continue }
+    if seen.put(appearance(name), name) is some(other) and other != name {
+      fail LookAlike { name, other }
+    }
+  }
+}
+
+// The name without its invisible characters, and with one way to write a gap or an accent.
+fn appearance(name: Str) -> Text {
+  var visible = ""
+  for c in name.chars {
+    if not unicode.is_default_ignorable(c) { visible.push_char(c) }
+  }
+
+  unicode.nfc(unicode.words(visible).join(" "))
+}
+
+// Shows the characters that aren't ASCII by their numbers, as in d\u{e9}vers.
+fn spelled_out(name: Str) -> Text {
+  name.char_list().map(c => if Int(c) < 128 { "{c}" } else { "\\u\{{Int(c).hex(1)}\}" }).join("")
+}
