@@ -153,8 +153,12 @@ pub fn Ledger.place(edit self, hold: Name, spot: Spot, route: Name) fails Refusa
   }
 
   claim @differs_only_in(hold, old self)
-  claim if fails Refusal(refusal) and not @placements.has(hold) {
-    @is_explained_by(refusal, hold, spot)
+  claim if fails Refusal(refusal) {
+    if @placements.get(hold) is some(placed) {
+      refusal == :already_placed(hold, placed.spot.wall, placed.spot.bolt)
+    } else {
+      @is_explained_by(refusal, hold, spot)
+    }
   }
 
   if @placements.get(hold) is some(placed) {
@@ -348,10 +352,20 @@ spec fn Ledger.fits(self, hold: Name, spot: Spot) -> Bool {
   @knows(hold, spot) and every other, _ in @placements { not @is_in_the_way(other, hold, spot) }
 }
 
-// If the hold, the wall and the bolt exist, a refusal names all the holds in the way and no others.
+// What the refusal says is true. One that's for a collision names all the holds in the way, and no
+// others.
 spec fn Ledger.is_explained_by(self, refusal: Refusal, hold: Name, spot: Spot) -> Bool {
-  :blocked(named) = refusal else return not @knows(hold, spot)
-  every other: Name { named.has(other) == @is_in_the_way(other, hold, spot) }
+  match refusal {
+    :blocked(named) => @knows(hold, spot)
+      and every other: Name { named.has(other) == @is_in_the_way(other, hold, spot) }
+    :unknown_hold(name) => name == hold and not @footprints.has(hold)
+    :unknown_wall(name) => name == spot.wall and not @walls.has(spot.wall)
+    :unknown_bolt(wall, bolt) => wall == spot.wall
+      and bolt == spot.bolt
+      and @walls.has(spot.wall)
+      and not @walls[spot.wall].bolts.has(spot.bolt)
+    else => false
+  }
 }
 
 spec fn Ledger.differs_only_in(self, hold: Name, before: Ledger) -> Bool {
