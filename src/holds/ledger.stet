@@ -277,9 +277,32 @@ pub fn Ledger.holds_on(self, route: Name) -> List<Name> {
 
 // Every route, with its holds sorted by name.
 pub fn Ledger.routes(self) -> Map<Name, List<Name>> {
+  claim every route: Name {
+    every hold: Name { lists(result, route, hold) == @is_on(hold, route) }
+  }
+
+  claim every _, holds in result { not holds.is_empty() }
+
   var routes = Map<Name, List<Name>>()
-  for hold in @placements.keys().sorted() {
-    for route in @placements[hold].routes { routes.get_or_insert(route, []).push(hold) }
+  placed = @placements.keys().sorted()
+  for at, hold in placed {
+    invariant every name: Name {
+      every other: Name {
+        lists(routes, name, other) == (placed[..at].has(other) and @is_on(other, name))
+      }
+    }
+
+    its_routes = @placements[hold].routes.keys()
+    for done, route in its_routes {
+      invariant every name: Name {
+        every other: Name {
+          is_done = placed[..at].has(other) or (other == hold and its_routes[..done].has(name))
+          lists(routes, name, other) == (is_done and @is_on(other, name))
+        }
+      }
+
+      routes.get_or_insert(route, []).push(hold)
+    }
   }
 
   routes
@@ -409,4 +432,8 @@ spec fn Ledger.has_moved_nothing(self, before: Ledger) -> Bool {
     and every hold, now in @placements {
       before.placements.get(hold) is some(was) and was.spot == now.spot
     }
+}
+
+spec fn lists(routes: Map<Name, List<Name>>, route: Name, hold: Name) -> Bool {
+  routes.get(route) is some(holds) and holds.has(hold)
 }
