@@ -209,12 +209,25 @@ test "--ledger names another file" with scenarios {
   })
 }
 
+// The last has two holds on one bolt.
+const damaged_files = [
+  "not a ledger",
+  "",
+  "\{\}",
+  `{"walls":{"w":{"a":"0,0"}},"holds":{`
+    + `"x":{"outline":["-5,-5","5,-5","0,5"],`
+    + `"placed":{"wall":"w","bolt":"a","angle":0,"routes":["r"]}},`
+    + `"y":{"outline":["-5,-5","5,-5","0,5"],`
+    + `"placed":{"wall":"w","bolt":"a","angle":0,"routes":["r"]}}}}`,
+]
+
 test "a damaged ledger is reported, and never overwritten" with scenarios {
+  damaged = each(damaged_files)
   with_gym(() => {
-    write_file("holds.json", "not a ledger")
+    write_file("holds.json", damaged)
     outcome = run_command("add-wall roof a=0,0")
     expect outcome.exit_code == 3 and outcome.stderr.starts_with("holds: the ledger is damaged: ")
-    expect read_file("holds.json") == "not a ledger"
+    expect read_file("holds.json") == damaged
   })
 }
 

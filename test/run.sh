@@ -30,6 +30,11 @@ expect_exit 0 "$PROGRAM" --ledger annex/ledger.json add-wall roof a=0,0
 expect_exit 3 "$PROGRAM" --ledger missing holds
 expect_text err 'no such file or folder'
 
+# A change is saved before its message is printed, so it's kept even if the message is lost.
+expect_exit 101 sh -c '"$PROGRAM" share jug green >&-'
+expect_exit 0 "$PROGRAM" routes
+expect_text out 'green: jug'
+
 expect_exit 0 "$PROGRAM" --help
 expect_text out usage
 

@@ -36,3 +36,8 @@ pub Refusal is Shown {
     }
   }
 }
+
+test "the message names every hold in the way, however many there are" (holds: List<Text>) {
+  message = Refusal.blocked(holds).text()
+  expect holds.all(hold => message.contains(hold))
+}
