@@ -204,8 +204,6 @@ proof fn one_encloses_the_other(a: Outline, b: Outline, place: Place) {
   require not borders_touch(a, b), a.covers(place), b.covers(place)
   claim b.has_inside(a.edges[0].start.place()) or a.has_inside(b.edges[0].start.place())
 
-  prove not borders_touch(b, a)
-
   if a.has_on_border(place) {
     // The place is on one border already.
     border_is_enclosed(a, b, place)
