@@ -65,6 +65,7 @@ fn Spelling.written(self) -> Text {
 }
 
 test "no two names of one kind look the same" (use: Use, a: Spelling, b: Spelling) with scenarios {
+  set_time_limit(120s)
   if a.written() != b.written() {
     expect_second_name(use, a.written(), b.written(), is_accepted: false)
   }

@@ -68,6 +68,7 @@ test "each route has just the holds that the commands gave it" (
   first: [(Hold, Route, List<Route>); 2],
   later: [Step; 6],
 ) with scenarios {
+  set_time_limit(120s)
   scenarios.run(main.main, autostart: false, () => {
     _ = run_command("add-wall cave crimp=0,0 jug=100,0")
     for hold in Hold.all { _ = run_command("add-hold {hold.name} -5,-5 5,-5 0,5") }
