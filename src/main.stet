@@ -7,6 +7,7 @@ import io
 import system
 import ./holds/footprint { BadFootprint, Footprint }
 import ./holds/ledger { Ledger, Name, Spot, Wall }
+import ./holds/plans
 import ./holds/refusal { Refusal }
 import ./holds/storage { Damaged }
 import ./holds/units { Degrees, Position }
@@ -36,6 +37,7 @@ type Command =
   | take_down(route: Name)  // take down a route, leaving the holds that others use
   | forget_wall(wall: Name)  // drop the record of an empty wall
   | forget_hold(hold: Name)  // drop the record of a hold that's in storage
+  | plan(route: Name)  // print a route's plan, with a line for each hold
   | holds  // list every hold, and where it is
   | routes  // list each route's holds
   | walls  // list each wall's bolts
@@ -134,6 +136,7 @@ fn run(command: Command, path: Path) -> Text {
       ledger.forget_hold(hold)
       "forgot hold {hold}\n"
     })
+    :plan(route) => plans.encode(plans.of_route(load(path), route))
     :holds => report.holds(load(path))
     :routes => report.routes(load(path))
     :walls => report.walls(load(path))
