@@ -3,9 +3,30 @@ pub module
 
 import ./ledger { Ledger, Name, Spot }
 import ./refusal { Refusal }
+import ./units { Degrees }
 
 // What one line of a plan asks for. Lines are numbered from 1.
 pub data Request { line: Int, hold: Name, spot: Spot, is_exact: Bool = false }
+
+// The text isn't a plan.
+pub type BadPlan = no_holds | malformed(line: Int, Flaw)
+
+pub table Flaw | message: Str {
+  not_utf8     | "it isn't UTF-8"
+  fields       | "it needs a hold, a wall, a bolt and an angle, separated by tabs"
+  bad_name     | "a name can't be empty, have a space at either end or have control characters"
+  bad_angle    | "the angle must be a number with at most 2 decimal places"
+  bad_ending   | "only the word exact may follow the angle"
+}
+
+pub BadPlan is Shown {
+  fn text(self) -> Text {
+    match self {
+      :no_holds => "the plan has no holds"
+      :malformed(line, flaw) => "line {line}: {flaw.message}"
+    }
+  }
+}
 
 const byte_order_mark = "\u{feff}"
 
@@ -36,3 +57,29 @@ pub fn encode(plan: [Request]) -> Text {
   // A name may begin with that character, which a reader would drop from the first line.
   if text.starts_with(byte_order_mark) { "\n" + text } else { text }
 }
+
+// Empty lines are skipped but counted, and a line may end in CRLF.
+pub fn decode(text: [u8]) -> List<Request> fails BadPlan {
+  var plan = List<Request>()
+  for at, line in (text.strip_prefix(byte_order_mark) else text).split('\n').list() {
+    contents = line.strip_suffix("\r") else line
+    if contents.is_empty() { continue }
+    plan.push(read_request(at + 1, contents) catch flaw { fail :malformed(at + 1, flaw) })
+  }
+
+  if plan.is_empty() { fail :no_holds }
+  plan
+}
+
+fn read_request(line: Int, contents: [u8]) -> Request fails Flaw {
+  fields = (contents.utf8() else fail :not_utf8).split('\t').list()
+  [hold, wall, bolt, degrees, ..] = fields else fail :fields
+  is_exact = fields.size > 4
+  if is_exact and fields[4..] != ["exact"] { fail :bad_ending }
+
+  angle = Degrees.read(degrees) else fail :bad_angle
+  spot = Spot { wall: read_name(wall), bolt: read_name(bolt), angle }
+  Request { line, hold: read_name(hold), spot, is_exact }
+}
+
+fn read_name(field: Str) -> Name fails Flaw { Name.of(field) else fail :bad_name }

@@ -1,0 +1,51 @@
+import ./gym { cave, slab }
+
+test "empty lines are skipped but counted, and lines may end in CRLF" {
+  expect decode(
+    "\nbig jug\tcave\ta\t22.5\r\n\r\nrail\tslab\tb\t-400\texact" + each("", "\n", "\r\n")
+  )
+    == [
+      Request { line: 2, hold: "big jug", spot: cave("a", 22.5) },
+      Request { line: 4, hold: "rail", spot: slab("b", -400), is_exact: true },
+    ]
+}
+
+test "a plan needs a hold" {
+  expect decode(each("", "\n", "\r\n\n", "\u{feff}")) fails :no_holds
+}
+
+test "a malformed line is reported by its number" {
+  (line, flaw) = each(
+    (" ", Flaw.fields),
+    ("jug cave a 0", Flaw.fields),
+    ("jug\tcave\ta", Flaw.fields),
+    ("\tcave\ta\t0", Flaw.bad_name),
+    ("jug\t cave\ta\t0", Flaw.bad_name),
+    ("jug\tcave\ta\u{1b}\t0", Flaw.bad_name),
+    ("jug\tcave\ta\t", Flaw.bad_angle),
+    ("jug\tcave\ta\t0.125", Flaw.bad_angle),
+    ("jug\tcave\ta\tnan", Flaw.bad_angle),
+    ("jug\tcave\ta\t1e30", Flaw.bad_angle),
+    ("jug\tcave\ta\t0\t", Flaw.bad_ending),
+    ("jug\tcave\ta\t0\tExact", Flaw.bad_ending),
+    ("jug\tcave\ta\t0\texact\texact", Flaw.bad_ending),
+  )
+
+  expect decode("rail\tcave\tb\t0\n\n{line}\nnor is this one\n") fails :malformed(3, flaw)
+}
+
+test "a line that isn't UTF-8 is malformed" {
+  expect decode(concat(["\nd", [0xe9], "\tcave\ta\t0\n"])) fails :malformed(2, :not_utf8)
+}
+
+test "a byte order mark is dropped, but not from a name in a printed plan" {
+  expect decode("\u{feff}jug\tcave\ta\t0")[0].hold == "jug"
+  marked = Request { line: 1, hold: "\u{feff}jug", spot: cave("a") }
+  expect decode(encode([marked]))[0].hold == marked.hold
+}
+
+test "a plan reads back from its text" (first: Request, more: List<Request>) {
+  plan = [first] + more
+  expect decode(encode(plan)).map(request => Request { ..request, line: 0 })
+    == plan.map(request => Request { ..request, line: 0 })
+}
