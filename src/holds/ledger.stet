@@ -1,9 +1,12 @@
 // The ledger of a gym's walls, its holds, and where each hold is bolted.
 pub module
 
+part setting
+
 import ./footprint { Footprint }
 import ./geometry { Outline, overlap_is_a_common_point }
-import ./refusal { Refusal }
+import ./plans { Request }
+import ./refusal { FailedLine, Refusal, RefusedPlan }
 import ./units { Degrees, Position }
 
 // Names are compared exactly, so two that look the same may still be different names.
@@ -59,6 +62,13 @@ pub fn Wall.new(bolts: [(Name, Position)]) -> Wall fails Refusal {
 
 // Where a hold is bolted, and how far it's turned from the way that its footprint was drawn.
 pub data Spot { wall: Name, bolt: Name, angle: Degrees = 0 }
+
+// Whether it's the same bolt and angle, give or take whole turns.
+pub fn Spot.matches(self, other: Spot) -> Bool {
+  @wall == other.wall
+    and @bolt == other.bolt
+    and @angle.units.floor_mod(36_000) == other.angle.units.floor_mod(36_000)
+}
 
 // The routes that share a hold share its one Placement, so they can't disagree about where it is.
 pub type Placement { pub readonly spot: Spot, pub readonly routes: Set<Name>, outline: Outline }
@@ -317,10 +327,8 @@ fn Ledger.clear_outline(self, hold: Name, spot: Spot) -> Outline fails Refusal {
 
   claim if fails Refusal(refusal) { @is_explained_by(refusal, hold, spot) }
 
-  footprint = @footprints.get(hold) else fail :unknown_hold(hold)
-  wall = @walls.get(spot.wall) else fail :unknown_wall(spot.wall)
-  bolt = wall.bolts.get(spot.bolt) else fail :unknown_bolt(spot.wall, spot.bolt)
-  outline = footprint.outline_at(bolt, spot.angle)
+  @check_known(hold, spot)
+  outline = @footprints[hold].outline_at(@walls[spot.wall].bolts[spot.bolt], spot.angle)
 
   var in_the_way = List<Text>()
   for other, placed in @placements {
@@ -329,6 +337,12 @@ fn Ledger.clear_outline(self, hold: Name, spot: Spot) -> Outline fails Refusal {
 
   if not in_the_way.is_empty() { fail :blocked(in_the_way) }
   outline
+}
+
+fn Ledger.check_known(self, hold: Name, spot: Spot) fails Refusal {
+  if not @footprints.has(hold) { fail :unknown_hold(hold) }
+  wall = @walls.get(spot.wall) else fail :unknown_wall(spot.wall)
+  if not wall.bolts.has(spot.bolt) { fail :unknown_bolt(spot.wall, spot.bolt) }
 }
 
 // No point of a wall is under two holds.

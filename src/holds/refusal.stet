@@ -1,6 +1,8 @@
 // Why the ledger refused a change.
 pub module
 
+import ./units { Degrees }
+
 pub type Refusal =
   | blocked(holds: List<Text>)
   | already_placed(hold: Text, wall: Text, bolt: Text)
@@ -15,6 +17,8 @@ pub type Refusal =
   | wall_in_use(Text)
   | repeated_bolt(Text)
   | same_position(first: Text, second: Text)
+  | in_use(hold: Text, routes: List<Text>, wall: Text, bolt: Text, angle: Degrees)
+  | listed_twice(Text)
 
 pub Refusal is Shown {
   fn text(self) -> Text {
@@ -33,8 +37,21 @@ pub Refusal is Shown {
       :wall_in_use(wall) => "wall {wall} still has holds on it"
       :repeated_bolt(bolt) => "bolt {bolt} is listed twice"
       :same_position(first, second) => "bolts {first} and {second} have the same position"
+      :in_use(hold, routes, wall, bolt, angle) => {
+        place = "wall {wall}, bolt {bolt}, {angle.text().without_trailing_zeros()} degrees"
+        "{hold} is in use on {routes.sorted().join(", ")}, at {place}"
+      }
+      :listed_twice(hold) => "{hold} is listed twice"
     }
   }
+}
+
+// Every line of a plan that failed, in the plan's order.
+pub data RefusedPlan { failures: List<FailedLine> }
+pub data FailedLine { line: Int, reason: Refusal }
+
+pub FailedLine is Shown {
+  fn text(self) -> Text { "line {@line}: {@reason}" }
 }
 
 test "the message names every hold in the way, however many there are" (holds: List<Text>) {
