@@ -6,3 +6,4 @@ folder src/holds trusted
 // All that this program may access. If its code needs more, stet check says what to add.
 limits src/main.stet
   may edit $--ledger, holds.json
+  may read $2

@@ -7,8 +7,8 @@ import io
 import system
 import ./holds/footprint { BadFootprint, Footprint }
 import ./holds/ledger { Ledger, Name, Spot, Wall }
-import ./holds/plans
-import ./holds/refusal { Refusal }
+import ./holds/plans { BadPlan, Request }
+import ./holds/refusal { Refusal, RefusedPlan }
 import ./holds/storage { Damaged }
 import ./holds/units { Degrees, Position }
 import ./names { LookAlike, NewName }
@@ -35,12 +35,15 @@ type Command =
   | share(hold: Name, route: NewName)  // add a placed hold to another route
   | remove(hold: Name, Remove)  // take a hold off its wall, and all of its routes
   | take_down(route: Name)  // take down a route, leaving the holds that others use
+  // give a route just a plan's holds
+  // Each line has a hold, wall, bolt, angle and optionally `exact`, with tabs between.
+  | set(route: NewName, file: cli.File, SetRoute)
   | forget_wall(wall: Name)  // drop the record of an empty wall
   | forget_hold(hold: Name)  // drop the record of a hold that's in storage
-  | plan(route: Name)  // print a route's plan, with a line for each hold
-  | holds  // list every hold, and where it is
-  | routes  // list each route's holds
-  | walls  // list each wall's bolts
+  | plan(route: Name)        // print a route's plan, with a line for each hold
+  | holds                    // list every hold, and where it is
+  | routes                   // list each route's holds
+  | walls                    // list each wall's bolts
 
 data Place {
   routes: NewRoutes,   // a route that it's for, which may be a new one
@@ -55,10 +58,15 @@ data Remove {
   routes: List<Name>,  // take it off just this route, and leave it up if another uses it
 }
 
+data SetRoute {
+  is_trial: Bool,  // say what would happen, and save nothing
+}
+
 Options is cli.Cli { ledger as "--ledger FILE", command as "COMMAND" }
 Place is cli.Cli { routes as "--route NAME", angle as "--angle DEGREES" }
 Move is cli.Cli { angle as "--angle DEGREES" }
 Remove is cli.Cli { routes as "--route NAME" }
+SetRoute is cli.Cli { is_trial as "--try" }
 
 type NewRoutes = List<NewName> where it.size > 0
 type Bolts = List<Bolt> where it.size > 0
@@ -128,6 +136,14 @@ fn run(command: Command, path: Path) -> Text {
       ledger.take_down(route)
       holds.map(hold => report.hold(ledger, hold)).join("")
     })
+    :set(route, file, set) => {
+      plan = read_plan(file.path())
+      if set.is_trial {
+        rehearse(path, (edit ledger) => set_route(edit ledger, route, plan))
+      } else {
+        change(path, (edit ledger) => set_route(edit ledger, route, plan))
+      }
+    }
     :forget_wall(wall) => change(path, (edit ledger) => {
       ledger.forget_wall(wall)
       "forgot wall {wall}\n"
@@ -141,6 +157,22 @@ fn run(command: Command, path: Path) -> Text {
     :routes => report.routes(load(path))
     :walls => report.walls(load(path))
   }
+}
+
+fn set_route(edit ledger: Ledger, route: Name, plan: [Request]) -> Text {
+  names.check_new([route], ledger.routes().keys())
+  old_holds = ledger.holds_on(route)
+  ledger.set_route(route, plan)
+  left = old_holds.filter(hold => not ledger.is_on(hold, route))
+  plan.map(request => report.hold(ledger, request.hold)).join("")
+    + left.map(hold => report.hold(ledger, hold)).join("")
+}
+
+// This has another exit code than a ledger that can't be read.
+data UnreadablePlan { error: io.Error }
+
+fn read_plan(path: Path) -> List<Request> {
+  plans.decode(io.read(path) catch error { fail UnreadablePlan { error } })
 }
 
 fn load(path: Path) -> Ledger { storage.decode(io.read(path)) }
@@ -160,6 +192,14 @@ fn change<E>(path: Path, apply: pure fn(edit Ledger) -> Text fails E) -> Text {
   message
 }
 
+// Does all that `change` does, except save.
+fn rehearse<E>(path: Path, apply: pure fn(edit Ledger) -> Text fails E) -> Text {
+  claim never uses files except [files.read]
+
+  var ledger = load(path) catch io.Error { reason: :missing, .. } { Ledger() }
+  apply(edit ledger)
+}
+
 fn report_error(exit_code: u8, message: Str) -> u8 {
   io.report(exit_code, "holds: {system.unquoted_line(message)}")
 }
@@ -172,6 +212,12 @@ fn main() -> u8 {
       Refusal(refusal) => report_error(1, "refused: {refusal}")
       BadFootprint(problem) => report_error(1, "refused: {problem}")
       LookAlike(twins) => report_error(1, "refused: {twins}")
+      RefusedPlan(refused) => {
+        for line in refused.failures { _ = report_error(1, "refused: {line}") }
+        1
+      }
+      BadPlan(problem) => report_error(2, "{problem}")
+      UnreadablePlan(plan) => report_error(2, "{plan.error}")
       Damaged(damage) => report_error(3, "the ledger is damaged: {damage}")
       io.Error(error) => report_error(3, "{error}")
     }

@@ -1,5 +1,7 @@
 // Tries `plan` and `set` through the real main, on a simulated machine.
-import server/scenarios { CommandResult, run_command }
+import server/scenarios {
+  CommandResult, check_all_or_nothing, check_concurrent, read_file, run_command, write_file,
+}
 import ./main
 
 const square = "-10,-10 10,-10 10,10 -10,10"
@@ -56,5 +58,125 @@ test "a plan is sorted by wall name, then lowest bolt, then leftmost" with scena
 test "an unknown route has no plan" with scenarios {
   with_gym(() => {
     expect run_command("plan red") == refused(["there's no route named red"])
+  })
+}
+
+// Runs `set` with and without --try, which have to say the same. Only a success may be saved.
+fn set(route: Str, plan: Str, options: Str = "") -> CommandResult {
+  write_file("plan.tsv", plan)
+  before = read_file("holds.json")
+  tried = run_command("set '{route}' plan.tsv {options} --try")
+  expect read_file("holds.json") == before
+  expect run_command("set '{route}' plan.tsv {options}") == tried
+  if tried.exit_code != 0 {
+    expect read_file("holds.json") == before and tried.stdout == ""
+  }
+
+  tried
+}
+
+test "a route is set, printed, and set again with two holds swapped" with scenarios {
+  with_gym(() => {
+    expect set(
+      "red",
+      "crimp\tcave\tB1\t22.5\r\n\r\nbig jug\tcave\tA3\t0\r\npinch\tcave\tA2\t360\r\n",
+    )
+      == prints([
+        "crimp: wall cave, bolt B1, 22.5 degrees, on red",
+        "big jug: wall cave, bolt A3, 0 degrees, on red",
+        "pinch: wall cave, bolt A2, 0 degrees, on blue, red",
+      ])
+    expect run_command("plan red")
+      == prints(["pinch\tcave\tA2\t0", "big jug\tcave\tA3\t0", "crimp\tcave\tB1\t22.5"])
+    expect set("red", "crimp\tcave\tA3\t0\nbig jug\tcave\tB1\t-90\n") == prints([
+      "crimp: wall cave, bolt A3, 0 degrees, on red",
+      "big jug: wall cave, bolt B1, -90 degrees, on red",
+      "pinch: wall cave, bolt A2, 0 degrees, on blue",
+    ])
+    expect set("red", "rail\tcave\tB1\t0") == prints([
+      "rail: wall cave, bolt B1, 0 degrees, on red",
+      "big jug: in storage",
+      "crimp: in storage",
+    ])
+  })
+}
+
+test "every failed line is reported, and the route keeps its old holds" with scenarios {
+  with_gym(() => {
+    run_all(["share pinch green", "place crimp cave B3 --route red"])
+    expect set(
+      "red",
+      "rail\tcave\tA1\t0\npinch\tcave\tA3\t0\n\nrail\troof\tA1\t0\njug\tcave\tB1\t0",
+    )
+      == refused([
+        "line 1: pinch is in the way",
+        "line 2: pinch is in use on blue, green, at wall cave, bolt A2, 0 degrees",
+        "line 4: rail is listed twice",
+        "line 5: there's no hold named jug",
+      ])
+  })
+}
+
+test "a plan that's malformed, empty or unreadable exits with 2" with scenarios {
+  with_gym(() => {
+    expect set("red", "crimp\tcave\tB1\t0\nbig jug\tcave\tA1\t0.125\n") == CommandResult {
+      exit_code: 2,
+      stderr: "holds: line 2: the angle must be a number with at most 2 decimal places\n",
+    }
+
+    expect set("blue", "\n\r\n")
+      == CommandResult { exit_code: 2, stderr: "holds: the plan has no holds\n" }
+    expect run_command("set red lost.tsv")
+      == CommandResult { exit_code: 2, stderr: "holds: \"lost.tsv\": no such file or folder\n" }
+  })
+}
+
+test "a route's name is checked as it is for place" with scenarios {
+  plan = "crimp\tcave\tB1\t0"
+  with_gym(() => {
+    expect set("blue\u{200b}", plan)
+      == refused([`blue\u{200b} looks just like blue, which is spelled differently`])
+    for name in ["", "\u{200b}", "red\u{a0}"] { expect set(name, plan).exit_code == 2 }
+  })
+}
+
+test "a trial says the same of a missing or damaged ledger" with scenarios {
+  plan = "crimp\tcave\tB1\t0"
+  scenarios.run(main.main, autostart: false, () => {
+    expect set("red", plan) == refused(["line 1: there's no hold named crimp"])
+    write_file("holds.json", "not a ledger")
+    expect set("red", plan).exit_code == 3
+  })
+}
+
+test "setting a route from its printed plan leaves the file as it was" with scenarios {
+  with_gym(() => {
+    run_all([
+      "add-hold '\u{feff}sloper' {square}",
+      "place '\u{feff}sloper' cave A1 --route red --angle -400.25",
+      "place rail cave B1 --route red",
+      "share pinch red",
+    ])
+
+    before = read_file("holds.json")
+    expect set("red", run_command("plan red").stdout).exit_code == 0
+    expect read_file("holds.json") == before
+  })
+}
+
+test "a plan and another command at once act as if one ran after the other" with scenarios {
+  set_time_limit(120s)
+  other = each("set green green.tsv", "take-down blue", "move pinch cave B1", "plan red")
+  with_gym(() => {
+    write_file("red.tsv", "crimp\tcave\tB1\t0\npinch\tcave\tA2\t0")
+    write_file("green.tsv", "big jug\tcave\tA1\t0\nrail\tcave\tB1\t0")
+    check_concurrent("set red red.tsv", other, reads: ["holds"])
+  })
+}
+
+test "whatever fails, a plan is set whole or not at all" with scenarios {
+  with_gym(() => {
+    write_file("plan.tsv", "crimp\tcave\tA2\t0\nrail\tcave\tB1\t0")
+    check_all_or_nothing("set blue plan.tsv", reads: ["holds"])
   })
 }
