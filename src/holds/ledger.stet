@@ -1,13 +1,13 @@
 // The ledger of a gym's walls, its holds, and where each hold is bolted.
 pub module
 
-part setting
+part setting, room
 
 import ./footprint { Footprint }
 import ./geometry { Outline, overlap_is_a_common_point }
 import ./plans { Request }
 import ./refusal { FailedLine, Refusal, RefusedPlan }
-import ./units { Degrees, Position }
+import ./units { Degrees, Millimeters, Position }
 
 // Names are compared exactly, so two that look the same may still be different names.
 pub type Name = Text

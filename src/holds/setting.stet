@@ -1,8 +1,10 @@
 // Sets a whole route from a plan.
 part of ledger
 
-// Makes the route, new or old, have just the plan's holds.
-pub fn Ledger.set_route(edit self, route: Name, plan: [Request]) fails RefusedPlan {
+// Makes the route, new or old, have just the plan's holds. All those that fit where they ask go up
+// first. Then each one that was blocked looks for room, unless it's exact.
+pub fn Ledger.set_route(edit self, route: Name, plan: [Request], leeway: Leeway = Leeway {})
+    fails RefusedPlan {
   var draft = copy self
   draft.take_down(route) catch _ {}  // A new route has nothing to give up.
   refusals = draft.put_all_as_asked(route, plan)
@@ -10,6 +12,10 @@ pub fn Ledger.set_route(edit self, route: Name, plan: [Request]) fails RefusedPl
   var failures = List<FailedLine>()
   for at, request in plan {
     reason = refusals[at] else continue
+    if reason is :blocked(_) and not request.is_exact and draft.shift(route, request, leeway) {
+      continue
+    }
+
     failures.push(FailedLine { line: request.line, reason })
   }
 
@@ -48,4 +54,11 @@ fn Ledger.put_as_asked(edit self, route: Name, hold: Name, spot: Spot) fails Ref
   }
 
   @share(hold, route)
+}
+
+// Places a stored hold in the best spot that the leeway allows. Returns false if there's no room.
+fn Ledger.shift(edit self, route: Name, request: Request, leeway: Leeway) -> Bool {
+  spot = @find_room(request.hold, request.spot, leeway) else return false
+  @place(request.hold, spot, route) catch _ { panic("a stored hold fits where there's room") }
+  true
 }

@@ -1,13 +1,13 @@
 import ./gym { cave, gym, slab }
-import ./ledger { Ledger }
+import ./ledger { Ledger, Leeway }
 import ./plans
 import ./refusal { RefusedPlan }
 
 // Sets red from lines whose fields are separated by spaces, and returns why any of them failed.
-fn set_red(edit ledger: Ledger, lines: [Str]) -> List<Text> {
+fn set_red(edit ledger: Ledger, lines: [Str], leeway: Leeway = Leeway {}) -> List<Text> {
   plan = plans.decode(lines.join("\n").replace(" ", "\t"))
   before = copy ledger
-  ledger.set_route("red", plan) catch RefusedPlan { failures } {
+  ledger.set_route("red", plan, leeway) catch RefusedPlan { failures } {
     expect ledger == before
     return failures.map(failure => failure.text())
   }
@@ -68,4 +68,35 @@ test "a hold's second line is refused even if its first one failed" {
   var ledger = gym()
   expect set_red(edit ledger, ["jug cave z 0", "jug cave a 0", "crimp cave a 0"])
     == ["line 1: wall cave has no bolt named z", "line 2: jug is listed twice"]
+}
+
+test "a blocked hold doesn't take the spot that a later line asks for" {
+  var ledger = gym()
+  ledger.place("rail", cave("b", 90), "blue")
+  expect set_red(edit ledger, ["jug cave b 0", "crimp cave a 0"], Leeway { within: 100 }) == []
+  expect ledger.placement("jug").spot == cave("c") and ledger.placement("crimp").spot == cave("a")
+}
+
+test "blocked holds look for room in the plan's order" {
+  var ledger = gym()
+  ledger.place("rail", cave("a", 90), "blue")
+  lines = ["jug cave a 0", "crimp cave a 0"]
+
+  // The jug takes the only room, but it isn't what blocked the crimp.
+  expect set_red(edit ledger, lines, Leeway { within: 199.99 }) == ["line 2: rail is in the way"]
+  expect set_red(edit ledger, lines, Leeway { within: 200 }) == []
+  expect ledger.placement("jug").spot == cave("b") and ledger.placement("crimp").spot == cave("c")
+}
+
+test "neither an exact hold nor another route's looks for room" {
+  var ledger = gym()
+  ledger.place("jug", cave("a"), "blue")
+  expect set_red(edit ledger, ["crimp cave a 0 exact", "jug cave b 0"], Leeway {
+    within: 300,
+    swing: 180,
+  })
+    == [
+      "line 1: jug is in the way",
+      "line 2: jug is in use on blue, at wall cave, bolt a, 0 degrees",
+    ]
 }
