@@ -6,7 +6,7 @@ import cli
 import io
 import system
 import ./holds/footprint { BadFootprint, Footprint }
-import ./holds/ledger { Ledger, Name, Spot, Wall }
+import ./holds/ledger { Distance, Ledger, Leeway, Name, Spot, Swing, Wall }
 import ./holds/plans { BadPlan, Request }
 import ./holds/refusal { Refusal, RefusedPlan }
 import ./holds/storage { Damaged }
@@ -59,14 +59,19 @@ data Remove {
 }
 
 data SetRoute {
-  is_trial: Bool,  // say what would happen, and save nothing
+  within: Distance = 0,  // how far a blocked hold may go to another bolt
+  swing: Swing = 0,      // how far a blocked hold may turn either way, in steps of 5
+  is_trial: Bool,        // say what would happen, and save nothing
 }
 
 Options is cli.Cli { ledger as "--ledger FILE", command as "COMMAND" }
 Place is cli.Cli { routes as "--route NAME", angle as "--angle DEGREES" }
 Move is cli.Cli { angle as "--angle DEGREES" }
 Remove is cli.Cli { routes as "--route NAME" }
-SetRoute is cli.Cli { is_trial as "--try" }
+
+SetRoute is cli.Cli {
+  within as "--within MM", swing as "--swing DEGREES", is_trial as "--try"
+}
 
 type NewRoutes = List<NewName> where it.size > 0
 type Bolts = List<Bolt> where it.size > 0
@@ -138,10 +143,11 @@ fn run(command: Command, path: Path) -> Text {
     })
     :set(route, file, set) => {
       plan = read_plan(file.path())
+      leeway = Leeway { within: set.within, swing: set.swing }
       if set.is_trial {
-        rehearse(path, (edit ledger) => set_route(edit ledger, route, plan))
+        rehearse(path, (edit ledger) => set_route(edit ledger, route, plan, leeway))
       } else {
-        change(path, (edit ledger) => set_route(edit ledger, route, plan))
+        change(path, (edit ledger) => set_route(edit ledger, route, plan, leeway))
       }
     }
     :forget_wall(wall) => change(path, (edit ledger) => {
@@ -159,12 +165,12 @@ fn run(command: Command, path: Path) -> Text {
   }
 }
 
-fn set_route(edit ledger: Ledger, route: Name, plan: [Request]) -> Text {
+fn set_route(edit ledger: Ledger, route: Name, plan: [Request], leeway: Leeway) -> Text {
   names.check_new([route], ledger.routes().keys())
   old_holds = ledger.holds_on(route)
-  ledger.set_route(route, plan)
+  ledger.set_route(route, plan, leeway)
   left = old_holds.filter(hold => not ledger.is_on(hold, route))
-  plan.map(request => report.hold(ledger, request.hold)).join("")
+  plan.map(request => report.planned_hold(ledger, request)).join("")
     + left.map(hold => report.hold(ledger, hold)).join("")
 }
 

@@ -117,6 +117,50 @@ test "every failed line is reported, and the route keeps its old holds" with sce
   })
 }
 
+test "a hold that's turned to fit says what it asked for" with scenarios {
+  with_gym(() => {
+    plan = "rail\tcave\tA1\t0\n"
+    expect set("red", plan, "--swing 14.99") == refused(["line 1: pinch is in the way"])
+    expect set("red", plan, "--within 100 --swing 30")
+      == prints(["rail: wall cave, bolt A1, 15 degrees, on red (asked for bolt A1, 0 degrees)"])
+    expect set("red", "rail\tcave\tA1\t-363.5", "--swing 180") == prints([
+      "rail: wall cave, bolt A1, -373.5 degrees, on red (asked for bolt A1, -363.5 degrees)",
+    ])
+  })
+}
+
+test "a hold goes to the nearest bolt that's left, unless it's exact" with scenarios {
+  with_gym(() => {
+    blocked = "crimp\tcave\tB1\t0\n\nbig jug\tcave\tA2\t0\texact\npinch\tcave\tA3\t0\n"
+    expect set("red", blocked, "--within 100") == refused([
+      "line 3: pinch is in the way",
+      "line 4: pinch is in use on blue, at wall cave, bolt A2, 0 degrees",
+    ])
+
+    near = "big jug\tcave\tA2\t0\ncrimp\tcave\tA1\t0\n"
+    expect set("red", near, "--within 99.99") == refused(["line 1: pinch is in the way"])
+    expect set("red", near, "--within 100") == prints([
+      "big jug: wall cave, bolt A3, 0 degrees, on red (asked for bolt A2, 0 degrees)",
+      "crimp: wall cave, bolt A1, 0 degrees, on red",
+    ])
+  })
+}
+
+test "a bad option exits with 2" with scenarios {
+  with_gym(() => {
+    for option in [
+      "--within -0.01",
+      "--within 0.001",
+      "--within far",
+      "--swing -5",
+      "--swing 180.01",
+      "--swing 0.125",
+    ] {
+      expect set("red", "crimp\tcave\tB1\t0", option).exit_code == 2
+    }
+  })
+}
+
 test "a plan that's malformed, empty or unreadable exits with 2" with scenarios {
   with_gym(() => {
     expect set("red", "crimp\tcave\tB1\t0\nbig jug\tcave\tA1\t0.125\n") == CommandResult {

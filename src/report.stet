@@ -1,11 +1,25 @@
 // What the command prints. Lists are sorted by name, and have a line for each item.
-import ./holds/ledger { Ledger, Name, Placement }
+import ./holds/ledger { Ledger, Name, Placement, Spot }
+import ./holds/plans { Request }
 
 pub fn hold(ledger: Ledger, name: Name) -> Text {
   placed = ledger.placements.get(name) else return "{name}: in storage\n"
-  angle = placed.spot.angle.text().without_trailing_zeros()
-  on = routes_of(placed)
-  "{name}: wall {placed.spot.wall}, bolt {placed.spot.bolt}, {angle} degrees, on {on}\n"
+  "{name}: {whereabouts(placed)}\n"
+}
+
+// For a plan that was just set. A hold that was shifted has its request added.
+pub fn planned_hold(ledger: Ledger, request: Request) -> Text {
+  placed = ledger.placements.get(request.hold) else panic("a plan that's set has all its holds up")
+  if placed.spot.matches(request.spot) { return hold(ledger, request.hold) }
+  "{request.hold}: {whereabouts(placed)} (asked for {bolt_and_angle(request.spot)})\n"
+}
+
+fn whereabouts(placed: Placement) -> Text {
+  "wall {placed.spot.wall}, {bolt_and_angle(placed.spot)}, on {routes_of(placed)}"
+}
+
+fn bolt_and_angle(spot: Spot) -> Text {
+  "bolt {spot.bolt}, {spot.angle.text().without_trailing_zeros()} degrees"
 }
 
 pub fn routes_of(placed: Placement) -> Text { placed.routes.keys().sorted().join(", ") }
