@@ -1,10 +1,12 @@
 // Runs random changes on a Ledger and on a plain model of the spec, and compares the two. The model
 // uses none of the library's geometry: its holds are made of square tiles, and turn by quarters.
 import ./footprint { Footprint }
-import ./ledger { Ledger, Name, Spot, Wall }
+import ./ledger { Ledger, Leeway, Name, Spot, Wall }
+import ./plans { Request }
+import ./refusal { Refusal, RefusedPlan }
 import ./shapes { corners }
 import ./storage
-import ./units { Degrees, Position }
+import ./units { Degrees, Millimeters, Position }
 
 // Tiles are 10 mm wide, and bolts are 20 mm apart.
 table Hold | outline: Str {
@@ -34,6 +36,9 @@ type WallName = cave | slab
 type Route = red | blue | green
 type Quarters = Int where 0 <= it <= 3
 data Site { wall: WallName, bolt: Bolt, quarters: Quarters }
+data Line { hold: Hold, site: Site, is_exact: Bool }
+type Lines = List<Line> where it.size <= 5
+type Tiles = Int where 0 <= it <= 5
 
 type Step =
   | place(Hold, Site, Route)
@@ -43,6 +48,7 @@ type Step =
   | share(Hold, Route)
   | release(Hold, Route)
   | take_down(Route)
+  | set(Route, Lines, within: Tiles)
 
 data Model { sites: List<(Hold, Site)> = [], uses: List<(Route, Hold)> = [] }
 
@@ -69,7 +75,7 @@ fn Model.in_the_way(self, hold: Hold, site: Site) -> List<Text> {
   names.sorted()
 }
 
-type Outcome = done | blocked(List<Text>) | refused
+type Outcome = done | blocked(List<Text>) | refused | failed_lines(List<(Int, Outcome)>)
 
 fn Model.put(edit self, hold: Hold, site: Site) -> Outcome {
   names = @in_the_way(hold, site)
@@ -86,6 +92,47 @@ fn Model.drop_uses(edit self, is_dropped: fn(Route, Hold) -> Bool) -> Outcome {
   @uses = kept
   :done
 }
+
+// The ticket's four steps. Tiles can't turn by 5 degrees, so room.tests has the model of a swing.
+fn Model.set(edit self, route: Route, lines: [Line], within: Tiles) -> Outcome {
+  var draft = copy self
+  _ = draft.drop_uses((user, _) => user == route)
+
+  var outcomes = List.filled(lines.size, Outcome.done), stored = List<Int>()
+  for at, line in lines {
+    if lines[..at].any(earlier => earlier.hold == line.hold) {
+      outcomes[at] = :refused
+    } else if draft.site(line.hold) is some(site) {
+      if site != line.site { outcomes[at] = :refused }
+    } else {
+      stored.push(at)
+    }
+  }
+
+  for at in stored { outcomes[at] = draft.put(lines[at].hold, lines[at].site) }
+  for at, line in lines {
+    if outcomes[at] is not :blocked(_) or line.is_exact { continue }
+    for bolt in Bolt.all.sorted_by(bolt => bolt.distance_squared(line.site.bolt)) {
+      if bolt.distance_squared(line.site.bolt) > within * within { break }
+      if draft.put(line.hold, Site { ..line.site, bolt }) is :done {
+        outcomes[at] = :done
+        break
+      }
+    }
+  }
+
+  var failed = List<(Int, Outcome)>()
+  for at, outcome in outcomes {
+    if outcome is not :done { failed.push((at + 1, outcome)) }
+  }
+
+  if not failed.is_empty() { return :failed_lines(failed) }
+  for line in lines { draft.uses.push((route, line.hold)) }
+  self = draft
+  :done
+}
+
+fn Bolt.distance_squared(self, other: Bolt) -> Int { (@x - other.x).pow(2) + (@y - other.y).pow(2) }
 
 fn Model.apply(edit self, step: Step) -> Outcome {
   match step {
@@ -108,6 +155,7 @@ fn Model.apply(edit self, step: Step) -> Outcome {
     :remove(hold) => @drop_uses((_, used) => used == hold)
     :release(hold, route) => @drop_uses((user, used) => user == route and used == hold)
     :take_down(route) => @drop_uses((user, _) => user == route)
+    :set(route, lines, within) => @set(route, lines, within)
   }
 }
 
@@ -134,12 +182,31 @@ fn apply(edit ledger: Ledger, step: Step) -> Outcome {
       :share(hold, route) => ledger.share(hold.name, route.name)
       :release(hold, route) => ledger.release(hold.name, route.name)
       :take_down(route) => ledger.take_down(route.name)
+      :set(route, lines, within) =>
+        ledger.set_route(route.name, plan_of(lines), Leeway { within: Millimeters(10 * within) })
     }
-  } catch refusal {
-    return if refusal is :blocked(names) { :blocked(names.sorted()) } else { :refused }
+  } catch failure {
+    return match failure {
+      Refusal(refusal) => outcome_of(refusal)
+      RefusedPlan(plan) =>
+        :failed_lines(plan.failures.map(each => (each.line, outcome_of(each.reason))))
+    }
   }
 
   :done
+}
+
+fn outcome_of(refusal: Refusal) -> Outcome {
+  if refusal is :blocked(names) { :blocked(names.sorted()) } else { :refused }
+}
+
+fn plan_of(lines: [Line]) -> List<Request> {
+  List.filled_by(lines.size, at => Request {
+    line: at + 1,
+    hold: lines[at].hold.name,
+    spot: lines[at].site.spot(),
+    is_exact: lines[at].is_exact,
+  })
 }
 
 test "the ledger agrees with a plain model" (first: [(Hold, Site, Route); 4], later: List<Step>) {
@@ -157,5 +224,43 @@ test "the ledger agrees with a plain model" (first: [(Hold, Site, Route); 4], la
       expect ledger.routes().has(route.name) == not holds.is_empty()
       if ledger.routes().get(route.name) is some(listed) { expect listed == holds.sorted() }
     }
+  }
+}
+
+// Random steps seldom make a plan whose holds compete for room, so here they all share one wall.
+test "a plan for a crowded wall agrees with the model" (
+  sites: [(Bolt, Quarters); 4],
+  up_first: Hold,
+  exact: Hold?,
+  within: Tiles,
+) {
+  lines = Hold.all.map(hold => {
+    (bolt, quarters) = sites[Int(hold)]
+    Line { hold, site: Site { wall: :cave, bolt, quarters }, is_exact: exact == hold }
+  })
+
+  var ledger = empty_gym(), model = Model {}
+  for step in [Step.set(:blue, [lines[Int(up_first)]], 0), :set(:red, lines, within)] {
+    expect apply(edit ledger, step) == model.apply(step)
+    for hold in Hold.all {
+      expect ledger.placements.get(hold.name)?.spot == model.site(hold).map(site => site.spot())
+    }
+  }
+}
+
+test "setting a route from its printed plan changes nothing" (
+  placed: [(Hold, Site, Route); 4],
+  later: List<Step>,
+  leeway: Leeway,
+) {
+  var ledger = empty_gym()
+  for step in placed.map(((hold, site, route)) => Step.place(hold, site, route)) + later {
+    _ = apply(edit ledger, step)
+  }
+
+  before = copy ledger
+  for route in before.routes().keys() {
+    ledger.set_route(route, plans.decode(plans.encode(plans.of_route(ledger, route))), leeway)
+    expect ledger == before and storage.encode(ledger) == storage.encode(before)
   }
 }

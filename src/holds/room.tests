@@ -1,7 +1,8 @@
+import random
 import ./gym { gym }
 import ./ledger { Ledger, Leeway, Name, Spot, Wall }
 import ./plans { Request }
-import ./shapes { corners }
+import ./shapes { corners, grip }
 import ./units { Degrees, Millimeters }
 
 // Its wall, roof, has these bolts, which are named for their positions. The jug is on one.
@@ -70,4 +71,46 @@ test "the largest distance and angles don't overflow" {
   largest = Degrees.units(Int.max_value())
   expect rail_spot(roof_with_jug("0,0 -114,-37", "-114,-37"), roof("0,0", largest), leeway)
     == roof("0,0", largest - 15)
+}
+
+// The ticket's words: it lists every allowed spot in order, and tries to place the rail at each.
+fn plain_rail_spot(take ledger: Ledger, asked: Spot, leeway: Leeway) -> Spot? {
+  bolts = copy ledger.walls["roof"].bolts
+  var choices = List<(Int, Int, Int, Bool, Spot)>()
+  for listed, bolt in bolts.keys() {
+    squared = (bolts[bolt].x - bolts[asked.bolt].x).units.pow(2)
+      + (bolts[bolt].y - bolts[asked.bolt].y).units.pow(2)
+    for turn in -180..=180 by 5 {
+      if squared <= leeway.within.units.pow(2) and Degrees(turn.abs()) <= leeway.swing {
+        choices.push(
+          (squared, turn.abs(), listed, turn < 0, roof(bolt, asked.angle + Degrees(turn)))
+        )
+      }
+    }
+  }
+
+  for choice in choices.sorted_by(each => (each.0, each.1, each.2, each.3)) {
+    ledger.place("rail", choice.4, "red") catch _ { continue }
+    return choice.4
+  }
+
+  none
+}
+
+test "the spot that's found is the one that a plain search finds" (seed: u64) {
+  var rng = random.new(seed)
+  var bolts: List<Name> = List.filled_by(16, at => "{at % 4 * 50},{at / 4 * 50}")
+  rng.shuffle(edit bolts)
+  var ledger = roof_with_jug(bolts.join(" "), bolts[rng.below(16)])
+  for number in 0..rng.below(24) {
+    hold: Name = "grip {number}"
+    ledger.add_hold(hold, grip())
+    ledger.place(hold, roof(bolts[rng.below(16)]), "blue") catch :blocked(_) {}
+  }
+
+  for bolt in bolts {
+    asked = roof(bolt, Degrees.units(rng.below(144) * 750 - 36_000))
+    leeway = Leeway { within: Millimeters(rng.below(16) * 10), swing: Degrees(rng.below(181)) }
+    expect rail_spot(ledger, asked, leeway) == plain_rail_spot(ledger, asked, leeway)
+  }
 }
