@@ -12,46 +12,117 @@ const turn_step: Degrees = 5
 // A bolt of the wall, with its place in the wall's list and the square of how far away it is.
 data NearBolt { name: Name, listed: Int, distance: Int }
 
-// A way to shift a hold. Its turn is a count of steps, counterclockwise.
-data Shift { distance: Int, steps: Int, listed: Int }
+// The best that a hold can do on one bolt. Its turn is in hundredths of a degree, either way.
+data Choice { spot: Spot, distance: Int, turn: Int, listed: Int }
 
-// The nearest bolt wins, then the smallest turn, the bolt that's listed first, and
-// counterclockwise.
-fn Shift.beats(self, other: Shift) -> Bool {
-  (@distance, @steps.abs(), @listed, -@steps)
-    < (other.distance, other.steps.abs(), other.listed, -other.steps)
+fn Choice.beats(self, other: Choice) -> Bool {
+  (@distance, @turn, @listed) < (other.distance, other.turn, other.listed)
 }
 
 // The best spot that's free for a stored hold, of those that the leeway allows.
 fn Ledger.find_room(self, hold: Name, asked: Spot, leeway: Leeway) -> Spot? {
-  wall = @walls[asked.wall]
-  neighbors = @placements_on(asked.wall)
-  most_steps = leeway.swing.units / turn_step.units
-
-  var best: (Shift, Spot)? = none
-  for bolt in wall.bolts_near(asked.bolt, leeway.within) {
-    // These two save trying every angle.
-    if best is some((leader, _)) and leader.distance < bolt.distance { continue }
-    if neighbors.any(placed => placed.spot.bolt == bolt.name) { continue }
-
-    for steps in -most_steps..most_steps + 1 {
-      shift = Shift { distance: bolt.distance, steps, listed: bolt.listed }
-      if best is some((leader, _)) and not shift.beats(leader) { continue }
-
-      // An angle that's too large to record is no use.
-      angle = asked.angle.checked_add(turn_step * steps) else continue
-      outline = @footprints[hold].outline_at(wall.bolts[bolt.name], angle)
-      if not neighbors.any(placed => placed.outline.overlaps(outline)) {
-        best = (shift, Spot { wall: asked.wall, bolt: bolt.name, angle })
-      }
+  proved require @knows(hold, asked), not @placements.has(hold)
+  claim if result is some(found) { @allows(leeway, asked, found) and @fits(hold, found) }
+  claim every spot: Spot {
+    if @allows(leeway, asked, spot) and @fits(hold, spot) {
+      result is some(found) and not @prefers(asked, spot, found)
     }
   }
 
-  best?.1
+  neighbors = @placements_on(asked.wall)
+  near = @walls[asked.wall].bolts_near(asked.bolt, leeway.within)
+  var best: Choice? = none
+  for at, bolt in near {
+    invariant if best is some(leader) {
+      @allows(leeway, asked, leader.spot)
+        and @fits(hold, leader.spot)
+        and leader.turn == (leader.spot.angle.units - asked.angle.units).abs()
+        and any i in 0..at {
+          near[i].name == leader.spot.bolt
+            and near[i].distance == leader.distance
+            and near[i].listed == leader.listed
+        }
+    }
+
+    invariant every i in 0..at {
+      every spot: Spot {
+        if spot.bolt == near[i].name and @allows(leeway, asked, spot) and @fits(hold, spot) {
+          best is some(leader) and not @prefers(asked, spot, leader.spot)
+        }
+      }
+    }
+
+    // No angle could make up for being farther away.
+    if best is some(leader) and leader.distance < bolt.distance { continue }
+
+    spot =
+      @turn_to_fit(hold, Spot { ..asked, bolt: bolt.name }, leeway.swing, neighbors) else continue
+    turn = (spot.angle - asked.angle).units.abs()
+    choice = Choice { spot, distance: bolt.distance, turn, listed: bolt.listed }
+    if best is some(leader) and not choice.beats(leader) { continue }
+    best = choice
+  }
+
+  best?.spot
 }
 
+// Stays on the bolt, and takes the smallest turn that fits. A tie goes counterclockwise.
+fn Ledger.turn_to_fit(
+  self,
+  hold: Name,
+  start: Spot,
+  swing: Swing,
+  neighbors: [read Placement],
+) -> Spot? {
+  proved require @knows(hold, start), not @placements.has(hold), @has_just(neighbors, start.wall)
+  claim if result is some(found) { swings_to(start, swing, found) and @fits(hold, found) }
+  claim every spot: Spot {
+    if swings_to(start, swing, spot) and @fits(hold, spot) {
+      result is some(found) and not turns_better(start, spot, found)
+    }
+  }
+
+  if neighbors.any(placed => placed.spot.bolt == start.bolt) { return none }
+  for steps in 0..swing.units / turn_step.units + 1 {
+    invariant every spot: Spot {
+      if swings_to(start, swing, spot) and @fits(hold, spot) {
+        (spot.angle.units - start.angle.units).abs() >= steps * 500
+      }
+    }
+
+    if @turned_if_clear(hold, start, turn_step * steps, neighbors) is some(spot) { return spot }
+    if steps == 0 { continue }
+    if @turned_if_clear(hold, start, -turn_step * steps, neighbors) is some(spot) { return spot }
+  }
+
+  none
+}
+
+// Returns none if the hold would overlap a neighbor, or its angle would be too large to record.
+fn Ledger.turned_if_clear(
+  self,
+  hold: Name,
+  start: Spot,
+  turn: Degrees,
+  neighbors: [read Placement],
+) -> Spot? {
+  proved require @knows(hold, start), not @placements.has(hold), @has_just(neighbors, start.wall)
+  proved require every placed in neighbors { placed.spot.bolt != start.bolt }
+  claim if result is some(found) { is_turned(start, turn, found) and @fits(hold, found) }
+  claim every spot: Spot {
+    if is_turned(start, turn, spot) and @fits(hold, spot) { result == spot }
+  }
+
+  angle = try start.angle.checked_add(turn)
+  outline = @footprints[hold].outline_at(@walls[start.wall].bolts[start.bolt], angle)
+  if neighbors.any(placed => placed.outline.overlaps(outline)) { return none }
+  Spot { ..start, angle }
+}
+
+// A search tries thousands of spots, so it doesn't go through the other walls' holds for each.
 fn Ledger.placements_on(self, wall: Name) -> List<read Placement> {
   from self
+  claim @has_just(result, wall)
 
   var found = List<read Placement>()
   for _, placed in @placements {
@@ -63,9 +134,31 @@ fn Ledger.placements_on(self, wall: Name) -> List<read Placement> {
 
 // The bolts that are at most that far from this one, nearest first.
 fn Wall.bolts_near(self, bolt: Name, within: Distance) -> List<NearBolt> {
+  proved require @bolts.has(bolt)
+  claim every each in result {
+    0 <= each.listed < @bolts.size
+      and @bolts.keys()[each.listed] == each.name
+      and @bolts.has(each.name)
+      and each.distance == @distance_squared(bolt, each.name)
+      and each.distance <= within.units * within.units
+  }
+
+  claim every name, _ in @bolts {
+    if @distance_squared(bolt, name) <= within.units * within.units {
+      any each in result { each.name == name }
+    }
+  }
+
   center = @bolts[bolt]
   var near = List<NearBolt>()
-  for listed, name in @bolts.keys() {
+  names = @bolts.keys()
+  for listed, name in names {
+    invariant every i in 0..listed {
+      if @distance_squared(bolt, names[i]) <= within.units * within.units {
+        any each in near { each.name == names[i] }
+      }
+    }
+
     across = @bolts[name].x.units - center.x.units
     up = @bolts[name].y.units - center.y.units
     distance = across * across + up * up
@@ -76,4 +169,73 @@ fn Wall.bolts_near(self, bolt: Name, within: Distance) -> List<NearBolt> {
 
   near.sort_by(each => each.distance)
   near
+}
+
+// The terms that the claims use.
+
+spec fn Wall.distance_squared(self, a: Name, b: Name) -> Int {
+  from_a = @bolts.get(a) else return 0
+  to_b = @bolts.get(b) else return 0
+  (to_b.x.units - from_a.x.units) * (to_b.x.units - from_a.x.units)
+    + (to_b.y.units - from_a.y.units) * (to_b.y.units - from_a.y.units)
+}
+
+spec fn Wall.lists_first(self, a: Name, b: Name) -> Bool {
+  (@bolts.keys().find(a) else 0) < (@bolts.keys().find(b) else 0)
+}
+
+spec fn Ledger.has_just(self, neighbors: [read Placement], wall: Name) -> Bool {
+  (every _, placed in @placements {
+    if placed.spot.wall == wall {
+      any each in neighbors { identical(each, placed) }
+    }
+  })
+    and every each in neighbors {
+      each.spot.wall == wall and any _, placed in @placements { identical(each, placed) }
+    }
+}
+
+spec fn is_turned(start: Spot, turn: Degrees, spot: Spot) -> Bool {
+  spot.wall == start.wall
+    and spot.bolt == start.bolt
+    and spot.angle.units == start.angle.units + turn.units
+}
+
+spec fn swings_to(start: Spot, swing: Swing, spot: Spot) -> Bool {
+  turn = spot.angle.units - start.angle.units
+  spot.wall == start.wall
+    and spot.bolt == start.bolt
+    and turn % 500 == 0
+    and turn.abs() <= swing.units
+}
+
+spec fn turns_better(start: Spot, a: Spot, b: Spot) -> Bool {
+  a_turn = a.angle.units - start.angle.units
+  b_turn = b.angle.units - start.angle.units
+  a_turn.abs() < b_turn.abs() or (a_turn.abs() == b_turn.abs() and a_turn > b_turn)
+}
+
+// The spot is on a bolt of the same wall that's near enough, and is turned by a multiple of 5
+// degrees that's small enough.
+spec fn Ledger.allows(self, leeway: Leeway, asked: Spot, spot: Spot) -> Bool {
+  wall = @walls.get(asked.wall) else return false
+  turn = spot.angle.units - asked.angle.units
+  spot.wall == asked.wall
+    and wall.bolts.has(spot.bolt)
+    and wall.distance_squared(asked.bolt, spot.bolt) <= leeway.within.units * leeway.within.units
+    and turn % 500 == 0
+    and turn.abs() <= leeway.swing.units
+}
+
+// Whether `a` is a better spot than `b`, for a hold that can't have the one that it asked for.
+spec fn Ledger.prefers(self, asked: Spot, a: Spot, b: Spot) -> Bool {
+  wall = @walls.get(asked.wall) else return false
+  a_distance = wall.distance_squared(asked.bolt, a.bolt)
+  b_distance = wall.distance_squared(asked.bolt, b.bolt)
+  a_turn = a.angle.units - asked.angle.units
+  b_turn = b.angle.units - asked.angle.units
+  if a_distance != b_distance { return a_distance < b_distance }
+  if a_turn.abs() != b_turn.abs() { return a_turn.abs() < b_turn.abs() }
+  if a.bolt != b.bolt { return wall.lists_first(a.bolt, b.bolt) }
+  a_turn > b_turn
 }
