@@ -1,7 +1,7 @@
 // The ledger of a gym's walls, its holds, and where each hold is bolted.
 pub module
 
-part setting, room
+part setting, room, proofs/setting
 
 import ./footprint { Footprint }
 import ./geometry { Outline, overlap_is_a_common_point }
