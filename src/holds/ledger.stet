@@ -281,6 +281,7 @@ pub fn Ledger.is_on(self, hold: Name, route: Name) -> Bool {
 // The route's holds, sorted by name. A route exists for as long as it has any.
 pub fn Ledger.holds_on(self, route: Name) -> List<Name> {
   claim every hold: Name { result.has(hold) == @is_on(hold, route) }
+  claim result.all_distinct(hold => hold)
 
   @placements.keys().filter(hold => @is_on(hold, route)).sorted()
 }

@@ -32,11 +32,22 @@ const byte_order_mark = "\u{feff}"
 
 // The route as it stands, sorted by wall name, then lowest bolt, then leftmost.
 pub fn of_route(ledger: Ledger, route: Name) -> List<Request> fails Refusal {
-  holds = ledger.holds_on(route).sorted_by(hold => {
+  claim succeeds == any hold: Name { ledger.is_on(hold, route) }
+  claim if succeeds { ledger.is_described_by(route, result) }
+
+  by_name = ledger.holds_on(route)
+  spec unsorted = by_name
+  holds = by_name.sorted_by(hold => {
     spot = ledger.placements[hold].spot
     bolt = ledger.walls[spot.wall].bolts[spot.bolt]
     (spot.wall, bolt.y, bolt.x)
   })
+
+  proof permutation_distinct(unsorted, holds, hold => hold)
+  prove every hold in holds { ledger.is_on(hold, route) }
+  prove every hold: Name {
+    if ledger.is_on(hold, route) { holds.has(hold) }
+  }
 
   if holds.is_empty() { fail :unknown_route(route) }
   List.filled_by(holds.size, at => {
