@@ -4,7 +4,7 @@ pub module
 part setting, room, proofs/setting
 
 import ./footprint { Footprint }
-import ./geometry { Outline, overlap_is_a_common_point }
+import ./geometry { Outline, overlap_is_a_common_point, overlap_is_mutual }
 import ./plans { Request }
 import ./refusal { FailedLine, Refusal, RefusedPlan }
 import ./units { Degrees, Millimeters, Position }
@@ -198,6 +198,14 @@ pub fn Ledger.move(edit self, hold: Name, spot: Spot) fails Refusal {
 
   routes = copy @placement(hold).routes
   outline = @clear_outline(hold, spot)
+
+  // The others were only checked against this outline, and not the other way around.
+  prove every _, placed in @placements {
+    outline.overlaps(placed.outline) == placed.outline.overlaps(outline)
+  } by {
+    overlap_is_mutual(outline, placed.outline)
+  }
+
   @placements[hold] = Placement { spot, routes, outline }
 }
 
@@ -336,11 +344,17 @@ fn Ledger.clear_outline(self, hold: Name, spot: Spot) -> Outline fails Refusal {
     if placed.blocks(spot, outline) and other != hold { in_the_way.push(other) }
   }
 
+  // These two steps make the proof quicker and steadier.
+  prove every other: Name { in_the_way.has(other) == @is_in_the_way(other, hold, spot) }
+  prove if in_the_way.first() is some(first) { @is_in_the_way(first, hold, spot) }
   if not in_the_way.is_empty() { fail :blocked(in_the_way) }
   outline
 }
 
 fn Ledger.check_known(self, hold: Name, spot: Spot) fails Refusal {
+  claim succeeds == @knows(hold, spot)
+  claim if fails Refusal(refusal) { @is_explained_by(refusal, hold, spot) }
+
   if not @footprints.has(hold) { fail :unknown_hold(hold) }
   wall = @walls.get(spot.wall) else fail :unknown_wall(spot.wall)
   if not wall.bolts.has(spot.bolt) { fail :unknown_bolt(spot.wall, spot.bolt) }

@@ -84,6 +84,7 @@ fn Ledger.turn_to_fit(
 
   if neighbors.any(placed => placed.spot.bolt == start.bolt) { return none }
   for steps in 0..swing.units / turn_step.units + 1 {
+    // No smaller turn fits.
     invariant every spot: Spot {
       if swings_to(start, swing, spot) and @fits(hold, spot) {
         (spot.angle.units - start.angle.units).abs() >= steps * 500
