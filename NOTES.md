@@ -1,7 +1,7 @@
 # Notes
 
 ## Open questions
-- **What's said of a line whose hold is in use, and whose wall or bolt is unknown too?** The ticket gives both messages and no order. Here it's the unknown wall or bolt, though `place` would say that the hold is already up.
+- **What if a hold that's up is remeasured, and its new outline overlaps a neighbor?** The ticket says that the outline is replaced, larger or smaller, and names no such refusal. But that would break rule 1, and leave a ledger that no later run could read. So it's refused, as a turn would be: it names the holds in the way, and changes nothing. Remeasure, move or remove those first.
 
 ## Rules that must always hold
 1. No two holds on a wall overlap or share a bolt, whatever routes they're on.
@@ -13,6 +13,8 @@
 7. A plan is set whole or not at all, and never moves or takes down a hold that another route uses.
 8. A planned hold is shifted only if it's blocked, gets the best allowed spot that's free at its turn, and fails for room only if there's none.
 9. Setting a route from its own printed plan changes nothing.
+10. Remeasuring never moves or turns a hold, changes a route, or alters another hold's outline.
+11. Once a hold is remeasured, its old outline plays no part in any answer.
 
 ## Other rules
 - Holds that only touch do overlap, since real holds need some gap to be bolted on.
@@ -26,8 +28,9 @@
 - `remove --route` takes a hold off just that route. It comes off the wall if no other route uses it.
 - `place` and `remove` may be given `--route` several times, and act on all of those routes or none. If `--angle`, `--ledger`, `--within` or `--swing` is repeated, the last one counts.
 - A wall has no edges, so a hold may hang over its end. Holds on different walls never collide.
-- No two bolts of a wall have the same name or position. A wall's bolts and a hold's outline can't be edited: forget the wall once it's empty, or the hold once it's down, and add it again.
+- No two bolts of a wall have the same name or position. A wall's bolts can't be edited: forget the wall once it's empty, and add it again.
 - An outline is refused if it crosses or touches itself, or if the bolt hole isn't strictly inside it. A corner that's repeated in a row, or at both ends, counts once.
+- `remeasure` reads and checks its corners as `add-hold` does, and reports a bad outline before an unknown hold, which it never adds. Giving the outline that the hold already has succeeds, and changes nothing.
 - A number with more than two decimal places is refused, and not rounded.
 - The first change creates the ledger's file. Listing a missing one is an error. One that's damaged or breaks a rule is reported, and never overwritten.
 - Except with `--try`, exit code 0 means that a change was saved, and 1 or 2 that it wasn't. After any other, list the ledger to see. A change is kept even if its message can't be printed, which exits with 101, or 141 for a closed pipe.
