@@ -128,6 +128,18 @@ pub fn Ledger.add_hold(edit self, name: Name, take footprint: Footprint) fails R
   @footprints[name] = footprint
 }
 
+// Replaces a hold's footprint. One that's up stays just where it is, so it has to fit there.
+pub fn Ledger.remeasure(edit self, hold: Name, take footprint: Footprint) fails Refusal {
+  if not @footprints.has(hold) { fail :unknown_hold(hold) }
+  if @placements.get(hold)?.spot is some(spot) {
+    outline = footprint.outline_at(@walls[spot.wall].bolts[spot.bolt], spot.angle)
+    @check_clear(hold, spot, outline)
+    @placements[hold].outline = outline
+  }
+
+  @footprints[hold] = footprint
+}
+
 // Drops the record of a wall that has no holds on it.
 pub fn Ledger.forget_wall(edit self, name: Name) fails Refusal {
   claim succeeds == ((old @walls).has(name) and (old self).has_nothing_on(name))
@@ -139,7 +151,7 @@ pub fn Ledger.forget_wall(edit self, name: Name) fails Refusal {
   @walls.swap_remove(name)
 }
 
-// Drops the record of a hold that isn't on a wall, such as one that broke or was measured wrongly.
+// Drops the record of a hold that isn't on a wall, such as one that broke.
 pub fn Ledger.forget_hold(edit self, name: Name) fails Refusal {
   claim succeeds == ((old @footprints).has(name) and not (old @placements).has(name))
   claim if fails { identical(self, old self) } else { not @footprints.has(name) }
@@ -338,17 +350,18 @@ fn Ledger.clear_outline(self, hold: Name, spot: Spot) -> Outline fails Refusal {
 
   @check_known(hold, spot)
   outline = @footprints[hold].outline_at(@walls[spot.wall].bolts[spot.bolt], spot.angle)
+  @check_clear(hold, spot, outline)
+  outline
+}
 
+// Fails if any other hold has that spot's bolt, or overlaps the outline on its wall.
+fn Ledger.check_clear(self, hold: Name, spot: Spot, outline: Outline) fails Refusal {
   var in_the_way = List<Text>()
   for other, placed in @placements {
     if placed.blocks(spot, outline) and other != hold { in_the_way.push(other) }
   }
 
-  // These two steps make the proof quicker and steadier.
-  prove every other: Name { in_the_way.has(other) == @is_in_the_way(other, hold, spot) }
-  prove if in_the_way.first() is some(first) { @is_in_the_way(first, hold, spot) }
   if not in_the_way.is_empty() { fail :blocked(in_the_way) }
-  outline
 }
 
 fn Ledger.check_known(self, hold: Name, spot: Spot) fails Refusal {

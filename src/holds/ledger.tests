@@ -1,5 +1,5 @@
 import ./gym { cave, gym, slab }
-import ./shapes { grip }
+import ./shapes { corners, crescent, grip, rail }
 
 test "a wall's bolts each have their own name and position" {
   left = Position { x: 0, y: 0 }
@@ -142,4 +142,63 @@ test "a removed hold leaves all of its routes, and can go up elsewhere" {
   expect ledger.remove("jug") fails :not_placed("jug")
   expect ledger.share("jug", "red") fails :not_placed("jug")
   ledger.place("jug", slab("a"), "green")
+}
+
+test "a stored hold is remeasured, and stays in storage" {
+  var ledger = gym()
+  ledger.place("jug", cave("b"), "red")
+  ledger.remeasure("rail", grip())
+  expect ledger.placement("rail") fails :not_placed("rail")
+  ledger.place("rail", cave("a"), "red")
+}
+
+test "an unknown hold isn't added by remeasuring it" {
+  var ledger = gym()
+  expect ledger.remeasure("pinch", grip()) fails :unknown_hold("pinch")
+  expect ledger == gym()
+}
+
+test "a hold that's remeasured smaller keeps its spot and routes, and frees its room" {
+  var ledger = crossing_routes()
+  ledger.share("rail", "green")
+  expect ledger.move("crimp", cave("d")) fails :blocked(["rail"])
+  ledger.remeasure("rail", grip())
+  expect ledger.placement("rail").spot == cave("c")
+  expect ledger.placement("rail").routes == Set.of(["blue", "green"])
+  ledger.move("crimp", cave("d"))
+}
+
+test "a hold that's remeasured larger takes up room at its own angle" {
+  var ledger = gym()
+  ledger.place("jug", cave("b", 180), "red")
+  ledger.place("crimp", cave("c"), "blue")
+  ledger.remeasure("jug", rail())
+  expect ledger.move("crimp", cave("a")) fails :blocked(["jug"])
+  expect ledger.turn("jug", 0) fails :blocked(["crimp"])
+}
+
+test "a new outline that overlaps other holds is refused, and changes nothing" {
+  var ledger = crossing_routes()
+  before = copy ledger
+  expect ledger.remeasure("jug", rail()) fails :blocked(["crimp"])
+
+  // It would swallow the crimp whole, and just touch the rail.
+  volume = Footprint(corners("-20,-20 190,-20 190,20 -20,20"))
+  expect ledger.remeasure("jug", volume) fails :blocked(["crimp", "rail"])
+  expect ledger == before
+}
+
+test "a new outline may curve around a neighbor, and ignores other walls" {
+  var ledger = gym()
+  ledger.place("jug", cave("a"), "red")
+  ledger.place("crimp", cave("b"), "blue")
+  ledger.place("rail", slab("a"), "blue")
+  ledger.remeasure("jug", crescent())
+}
+
+test "remeasuring a hold with its own outline changes nothing" {
+  var ledger = crossing_routes()
+  hold = each("jug", "rail", "moon")
+  ledger.remeasure(hold, crossing_routes().footprints[hold])
+  expect ledger == crossing_routes()
 }

@@ -9,19 +9,29 @@ import ./storage
 import ./units { Degrees, Millimeters, Position }
 
 // Tiles are 10 mm wide, and bolts are 20 mm apart.
-table Hold | outline: Str {
-  jug      | "-5,-5 5,-5 5,5 -5,5"
-  crimp    | "-5,-5 5,-5 5,5 -5,5"
-  rail     | "-5,-5 25,-5 25,5 -5,5"
-  hook     | "-5,-5 5,-5 5,15 25,15 25,25 -5,25"
+table Shape | outline: Str {
+  square    | "-5,-5 5,-5 5,5 -5,5"
+  bar       | "-5,-5 25,-5 25,5 -5,5"
+  elbow     | "-5,-5 5,-5 5,15 25,15 25,25 -5,25"
 }
 
-fn Hold.tiles(self) -> List<(Int, Int)> {
+fn Shape.tiles(self) -> List<(Int, Int)> {
   match self {
-    :jug | :crimp => [(0, 0)]
-    :rail => [(0, 0), (1, 0), (2, 0)]
-    :hook => [(0, 0), (0, 1), (0, 2), (1, 2), (2, 2)]
+    :square => [(0, 0)]
+    :bar => [(0, 0), (1, 0), (2, 0)]
+    :elbow => [(0, 0), (0, 1), (0, 2), (1, 2), (2, 2)]
   }
+}
+
+fn Shape.footprint(self) -> Footprint {
+  Footprint(corners(@outline)) catch _ { panic("every shape is a good outline") }
+}
+
+table Hold | first_shape: Shape {
+  jug      | :square
+  crimp    | :square
+  rail     | :bar
+  hook     | :elbow
 }
 
 table Bolt | x: Int | y: Int {
@@ -49,11 +59,16 @@ type Step =
   | release(Hold, Route)
   | take_down(Route)
   | set(Route, Lines, within: Tiles)
+  | remeasure(Hold, Shape)
 
-data Model { sites: List<(Hold, Site)> = [], uses: List<(Route, Hold)> = [] }
+data Model {
+  shapes: List<Shape> = Hold.all.map(hold => hold.first_shape),
+  sites: List<(Hold, Site)> = [],
+  uses: List<(Route, Hold)> = [],
+}
 
-fn covered_tiles(hold: Hold, site: Site) -> List<(Int, Int)> {
-  var tiles = hold.tiles()
+fn Model.covered_tiles(self, hold: Hold, site: Site) -> List<(Int, Int)> {
+  var tiles = @shapes[Int(hold)].tiles()
   for _ in 0..site.quarters { tiles = tiles.map(((x, y)) => (-y, x)) }
   tiles.map(((x, y)) => (x + site.bolt.x, y + site.bolt.y))
 }
@@ -62,10 +77,10 @@ fn Model.site(self, hold: Hold) -> Site? { @sites.first_where(entry => entry.0 =
 
 // Tiles that are side by side or corner to corner touch, which counts as overlapping.
 fn Model.in_the_way(self, hold: Hold, site: Site) -> List<Text> {
-  tiles = covered_tiles(hold, site)
+  tiles = @covered_tiles(hold, site)
   var names = List<Text>()
   for (other, there) in @sites {
-    touches = covered_tiles(other, there).any(a => {
+    touches = @covered_tiles(other, there).any(a => {
       tiles.any(b => (a.0 - b.0).abs() <= 1 and (a.1 - b.1).abs() <= 1)
     })
 
@@ -134,6 +149,15 @@ fn Model.set(edit self, route: Route, lines: [Line], within: Tiles) -> Outcome {
 
 fn Bolt.distance_squared(self, other: Bolt) -> Int { (@x - other.x).pow(2) + (@y - other.y).pow(2) }
 
+// It's refused if it would leave two holds overlapping.
+fn Model.remeasure(edit self, hold: Hold, shape: Shape) -> Outcome {
+  var draft = copy self
+  draft.shapes[Int(hold)] = shape
+  outcome = if @site(hold) is some(site) { draft.put(hold, site) } else { Outcome.done }
+  if outcome is :done { self = draft }
+  outcome
+}
+
 fn Model.apply(edit self, step: Step) -> Outcome {
   match step {
     :place(hold, site, route) => {
@@ -156,6 +180,7 @@ fn Model.apply(edit self, step: Step) -> Outcome {
     :release(hold, route) => @drop_uses((user, used) => user == route and used == hold)
     :take_down(route) => @drop_uses((user, _) => user == route)
     :set(route, lines, within) => @set(route, lines, within)
+    :remeasure(hold, shape) => @remeasure(hold, shape)
   }
 }
 
@@ -168,7 +193,7 @@ fn empty_gym() -> Ledger {
   bolts: List<(Name, Position)> =
     Bolt.all.map(bolt => (bolt.name, corners("{bolt.x * 10},{bolt.y * 10}")[0]))
   for wall in WallName.all { ledger.add_wall(wall.name, Wall(bolts)) }
-  for hold in Hold.all { ledger.add_hold(hold.name, Footprint(corners(hold.outline))) }
+  for hold in Hold.all { ledger.add_hold(hold.name, hold.first_shape.footprint()) }
   ledger
 }
 
@@ -184,6 +209,7 @@ fn apply(edit ledger: Ledger, step: Step) -> Outcome {
       :take_down(route) => ledger.take_down(route.name)
       :set(route, lines, within) =>
         ledger.set_route(route.name, plan_of(lines), Leeway { within: Millimeters(10 * within) })
+      :remeasure(hold, shape) => ledger.remeasure(hold.name, shape.footprint())
     }
   } catch failure {
     return match failure {
@@ -215,6 +241,7 @@ test "the ledger agrees with a plain model" (first: [(Hold, Site, Route); 4], la
     expect apply(edit ledger, step) == model.apply(step)
     expect storage.decode(storage.encode(ledger)) == ledger
     for hold in Hold.all {
+      expect ledger.footprints[hold.name] == model.shapes[Int(hold)].footprint()
       expect ledger.placements.get(hold.name)?.spot == model.site(hold).map(site => site.spot())
     }
 
@@ -245,6 +272,28 @@ test "a plan for a crowded wall agrees with the model" (
     for hold in Hold.all {
       expect ledger.placements.get(hold.name)?.spot == model.site(hold).map(site => site.spot())
     }
+  }
+}
+
+// Random steps seldom remeasure a hold that has neighbors, either.
+test "remeasuring on a crowded wall agrees with the model" (
+  sites: [(Bolt, Quarters); 4],
+  changes: [(Hold, Shape, Quarters); 4],
+) {
+  var steps = Hold.all.map(hold => {
+    (bolt, quarters) = sites[Int(hold)]
+    Step.place(hold, Site { wall: :cave, bolt, quarters }, :red)
+  })
+
+  for (hold, shape, quarters) in changes {
+    steps.push(:remeasure(hold, shape))
+    for other in Hold.all { steps.push(:turn(other, quarters)) }
+  }
+
+  var ledger = empty_gym(), model = Model {}
+  for step in steps {
+    expect apply(edit ledger, step) == model.apply(step)
+    expect storage.decode(storage.encode(ledger)) == ledger
   }
 }
 
