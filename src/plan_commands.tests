@@ -117,6 +117,16 @@ test "every failed line is reported, and the route keeps its old holds" with sce
   })
 }
 
+test "a line's unknown wall or bolt is reported before its hold being in use" with scenarios {
+  with_gym(() => {
+    run_all(["remove pinch", "place pinch cave A2 --angle 90 --route green --route blue"])
+    expect set("red", "pinch\tcave\tZ9\t0\n") == refused(["line 1: wall cave has no bolt named Z9"])
+    expect set("red", "pinch\troof\tA2\t0\n") == refused(["line 1: there's no wall named roof"])
+    expect set("red", "pinch\tcave\tA3\t0\n")
+      == refused(["line 1: pinch is in use on blue, green, at wall cave, bolt A2, 90 degrees"])
+  })
+}
+
 test "a hold that's turned to fit says what it asked for" with scenarios {
   with_gym(() => {
     plan = "rail\tcave\tA1\t0\n"
