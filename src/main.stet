@@ -29,6 +29,8 @@ type Command =
   | add_wall(wall: NewName, bolts: Bolts)  // record a wall, with each bolt as NAME=X,Y
   // record a hold's outline, with its bolt hole at 0,0
   | add_hold(hold: NewName, corners: List<Position>)
+  // replace a hold's outline, and leave the hold where it is
+  | remeasure(hold: Name, corners: List<Position>)
   | place(hold: Name, wall: Name, bolt: Name, Place)  // bolt a hold on for a route
   | turn(hold: Name, angle: Degrees)  // set a hold's angle
   | move(hold: Name, wall: Name, bolt: Name, Move)  // move a hold to a bolt on any wall
@@ -100,6 +102,10 @@ fn run(command: Command, path: Path) -> Text {
     :add_hold(hold, corners) => change(path, (edit ledger) => {
       names.check_new([hold], ledger.footprints.keys())
       ledger.add_hold(hold, Footprint(corners))
+      report.hold(ledger, hold)
+    })
+    :remeasure(hold, corners) => change(path, (edit ledger) => {
+      ledger.remeasure(hold, Footprint(corners))
       report.hold(ledger, hold)
     })
     :place(hold, wall, bolt, place) => change(path, (edit ledger) => {

@@ -36,6 +36,12 @@ assert run("place", "volume", "w0", "b0", "--route", "new", code=1) == [
 ]
 run("place", "volume", "roof", "b0", "--route", "new")
 run("turn", "volume", "33.3")
+assert run("remeasure", "h0", *outline(60, 5000), code=1) == [
+    "holds: refused: h1, h40 are in the way"
+]
+assert run("remeasure", "h41", *outline(50, 5000)) == [
+    "h41: wall w0, bolt b41, 41 degrees, on r4"
+]
 assert run("move", "h0", "roof", "b1", code=1) == ["holds: refused: volume is in the way"]
 run("move", "h0", "roof", "b41")
 run("share", "h0", "new")
