@@ -130,10 +130,32 @@ pub fn Ledger.add_hold(edit self, name: Name, take footprint: Footprint) fails R
 
 // Replaces a hold's footprint. One that's up stays just where it is, so it has to fit there.
 pub fn Ledger.remeasure(edit self, hold: Name, take footprint: Footprint) fails Refusal {
+  claim succeeds == ((old @footprints).has(hold) and (old self).has_room_for(hold, footprint))
+  claim if fails { identical(self, old self) }
+  claim if succeeds { @footprints.get(hold) == footprint }
+  claim @differs_only_in_shape(hold, old self)
+  claim if (old @footprints).get(hold) == footprint { succeeds and self == old self }
+  claim if fails Refusal(refusal) {
+    match refusal {
+      :blocked(named) => @placements.has(hold)
+        and every other: Name { named.has(other) == @would_overlap(other, hold, footprint) }
+      :unknown_hold(name) => name == hold and not @footprints.has(hold)
+      else => false
+    }
+  }
+
   if not @footprints.has(hold) { fail :unknown_hold(hold) }
   if @placements.get(hold)?.spot is some(spot) {
     outline = footprint.outline_at(@walls[spot.wall].bolts[spot.bolt], spot.angle)
     @check_clear(hold, spot, outline)
+
+    // The others were only checked against this outline, and not the other way around.
+    prove every _, placed in @placements {
+      outline.overlaps(placed.outline) == placed.outline.overlaps(outline)
+    } by {
+      overlap_is_mutual(outline, placed.outline)
+    }
+
     @placements[hold].outline = outline
   }
 
@@ -356,6 +378,18 @@ fn Ledger.clear_outline(self, hold: Name, spot: Spot) -> Outline fails Refusal {
 
 // Fails if any other hold has that spot's bolt, or overlaps the outline on its wall.
 fn Ledger.check_clear(self, hold: Name, spot: Spot, outline: Outline) fails Refusal {
+  claim succeeds
+    == every other, placed in @placements { other == hold or not placed.blocks(spot, outline) }
+
+  claim if fails Refusal(refusal) {
+    refusal is :blocked(named) and every other: Name {
+      named.has(other)
+        == (other != hold
+          and @placements.get(other) is some(placed)
+          and placed.blocks(spot, outline))
+    }
+  }
+
   var in_the_way = List<Text>()
   for other, placed in @placements {
     if placed.blocks(spot, outline) and other != hold { in_the_way.push(other) }
@@ -417,6 +451,18 @@ spec fn Ledger.fits(self, hold: Name, spot: Spot) -> Bool {
   @knows(hold, spot) and every other, _ in @placements { not @is_in_the_way(other, hold, spot) }
 }
 
+// Both holds are up on one wall, and would overlap if the second had that footprint.
+spec fn Ledger.would_overlap(self, other: Name, hold: Name, footprint: Footprint) -> Bool {
+  placed = @placements.get(other) else return false
+  spot = @placements.get(hold)?.spot else return false
+  if other == hold or placed.spot.wall != spot.wall { return false }
+  placed.outline.overlaps(footprint.outline_at(@walls[spot.wall].bolts[spot.bolt], spot.angle))
+}
+
+spec fn Ledger.has_room_for(self, hold: Name, footprint: Footprint) -> Bool {
+  every other, _ in @placements { not @would_overlap(other, hold, footprint) }
+}
+
 // What the refusal says is true. One that's for a collision names all the holds in the way, and no
 // others.
 spec fn Ledger.is_explained_by(self, refusal: Refusal, hold: Name, spot: Spot) -> Bool {
@@ -454,6 +500,18 @@ spec fn Ledger.differs_only_in_footprint(self, hold: Name, before: Ledger) -> Bo
     and identical(@placements, before.placements)
     and every other: Name {
       other == hold or @footprints.get(other) == before.footprints.get(other)
+    }
+}
+
+// Every hold, even that one, is in storage or in the same spot on the same routes, as it was.
+spec fn Ledger.differs_only_in_shape(self, hold: Name, before: Ledger) -> Bool {
+  identical(@walls, before.walls)
+    and @placements.get(hold)?.spot == before.placements.get(hold)?.spot
+    and identical(@placements.get(hold)?.routes, before.placements.get(hold)?.routes)
+    and every other: Name {
+      other == hold
+        or (@footprints.get(other) == before.footprints.get(other)
+          and identical(@placements.get(other), before.placements.get(other)))
     }
 }
 
