@@ -51,3 +51,42 @@ holds share jug "$route"
 - **The library takes an empty plan, and takes the whole route down.** The command refuses one.
 - **The check for names that look alike is rough.** It takes the flags of England and Scotland for
   the same name, and accepts a name that's just a blank Braille cell (U+2800), which shows as nothing.
+
+## 2027-01-06, second review, of c123761
+
+No new bug. The code hasn't changed since the review above, and its bug 1 is still there.
+
+### What I tried
+- 4,000 cases with a known answer: a tip inside a concave hold, both turned, up to 900 m from 0,0,
+  with a gap or an overlap of 0.02 to 0.025 mm. `place`, `move`, `remeasure` and `set` judged them all
+  rightly, and each ledger could be read afterwards.
+- Copying src/holds/ into a new project, as README.md says. Its tests pass and its claims prove
+  there, and generated names and angles come back the same from a save and from a plan.
+- Names that resemble options, numbers or JSON, options that are misplaced or lack a value, numbers
+  with exponents, and plans in UTF-16, with bare CRs or with a second byte order mark.
+- A ledger that's replaced, overwritten or cut short during a change, and a run that's suspended
+  during its turn. A folder, a pipe, a hard link, and dangling and looping links as the ledger, the
+  plan and the ledger mixed up, and slips in editing the ledger by hand.
+- 50,000 routes that share 200 holds, 10,000 blocked lines, and long holds that lie side by side.
+
+### For the owner to decide
+- **Several bolts in one argument become one bolt, and the listing hides it.** That happens with a
+  stray pair of quotes, or a pasted no-break space. `holds add-wall cave "A1=0,0 A2=100,0 A3=200,0"`
+  succeeds, and records one bolt named `A1=0,0 A2=100,0 A3`. `holds walls` then prints just what it
+  would for the right wall, but `place` says that there's no bolt A1, A2 or A3. The rules for names
+  allow this, and the one hint is "with 1 bolt". Should a new bolt's name be allowed to have `=`?
+  Likewise, `--route "red, blue"` makes one route, which reads as two in a hold's line.
+- **A plan can be refused though there's room for all of it.** Put bolts A, B, C and D in a row, 100 mm
+  apart, with another route's holds on A and C. With `--within 100`, a plan that asks for C and then A
+  is refused, since its first hold takes B and leaves D empty. With its lines swapped, it's set. That
+  follows NOTES.md, but nothing tells a setter that another order may work.
+- **A second ledger can be started with no warning.** `add-hold` in the wrong folder creates one, and
+  prints only `jug: in storage`. A ledger with two hard links also becomes two at the next change: I
+  placed one hold on a different bolt through each name, and both succeeded.
+- **Two sizes are slower than README.md suggests,** though both are well beyond a real gym. With 1,000
+  rails of 1,000 corners, each 1.2 m long and 100 mm apart, `routes` takes 0.7 s if they're upright,
+  and 5.5 s at 45 degrees. Refusing 10,000 blocked lines on a wall of 60,000 bolts takes 37 s, even
+  with no `--within` or `--swing`. For 500 lines and 5,000 bolts, it's 0.1 s.
+- **Editing the ledger by hand has two traps.** A bad field is reported without its hold's name, as in
+  `"holds.*.placed.angle": is needed`. And a formatter that sorts the keys reorders a wall's bolts,
+  which changes the bolt that `set` takes in a tie.
