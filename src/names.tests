@@ -1,5 +1,5 @@
 // Tries each way of giving out a name, with names that do and don't look like one that's in use.
-import server/scenarios { read_file, run_command, write_file }
+import server/scenarios { CommandResult, read_file, run_command, write_file }
 import ./main
 
 // Each takes the first name, and then tries to give out the second beside it.
@@ -91,5 +91,32 @@ test "a ledger that already has names that look the same can still be used" with
     expect run_command("place crimp cave b --route red --route 'red\u{200b}'").exit_code == 0
     expect run_command("take-down 'red\u{200b}'").exit_code == 0
     expect run_command("routes").stdout == "red: crimp, jug\n"
+  })
+}
+
+fn rejected(reason: Str) -> CommandResult {
+  CommandResult { exit_code: 2, stderr: "holds: {reason} (see --help)\n" }
+}
+
+const several_bolts = "BOLTS: a name can't have =, so give each bolt as its own argument"
+
+test "several bolts in one argument are rejected" with scenarios {
+  gap = each(" ", "\u{a0}", "\n")
+  with_gym(() => {
+    expect run_command("add-wall roof 'A1=0,0{gap}A2=100,0{gap}A3=200,0'")
+      == rejected(several_bolts)
+    expect run_command("add-wall roof 'A1=0,0{gap}A2=100,0{gap}'") == rejected(several_bolts)
+  })
+}
+
+test "a bolt's position is blamed only if it's at fault" with scenarios {
+  with_gym(() => {
+    expect run_command("add-wall roof A1=0,0 'A2\u{a0}=100,0'")
+      == rejected("BOLTS: can't be invisible or have a space at either end")
+    for bolt in ["A2", "A2=", "A2=100", "A2=100,0.001"] {
+      expect run_command("add-wall roof A1=0,0 {bolt}") == rejected(
+        "BOLTS must be NAME=X,Y, in millimeters up to 1000000, with at most 2 decimal places"
+      )
+    }
   })
 }
