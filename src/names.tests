@@ -120,3 +120,37 @@ test "a bolt's position is blamed only if it's at fault" with scenarios {
     }
   })
 }
+
+// What names are drawn from: the characters that mean something to a command line, a plan, a
+// listing or a rule for names.
+table Piece       | text: Str {
+  letter          | "x"
+  comma           | ","
+  equals          | "="
+  dash            | "-"
+  space           | " "
+  no_break_space  | "\u{a0}"
+  byte_order_mark | "\u{feff}"
+  line_break      | "\n"
+}
+
+type Pieces = List<Piece> where it.size <= 4
+
+fn joined(pieces: [Piece]) -> Text { pieces.map(piece => piece.text).join("") }
+
+test "a bolt is listed as one bolt, and its name is otherwise judged as a wall's" (pieces: Pieces)
+    with scenarios {
+  name = joined(pieces)
+  scenarios.run(main.main, autostart: false, () => {
+    as_wall = run_command("--ledger other.json add-wall -- '{name}' a=0,0")
+    as_bolt = run_command("add-wall -- roof a=0,0 '{name}=1,1'")
+    if name.has('=') {
+      expect as_bolt == rejected(several_bolts)
+    } else {
+      expect as_bolt.exit_code == as_wall.exit_code
+      expect as_bolt.stderr == as_wall.stderr.replace("WALL", "BOLTS")
+    }
+
+    expect run_command("walls").stdout.count("=") == if as_bolt.exit_code == 0 { 2 } else { 0 }
+  })
+}
