@@ -26,7 +26,7 @@ data Options {
 }
 
 type Command =
-  | add_wall(wall: NewName, bolts: Bolts)  // record a wall, with each bolt as NAME=X,Y
+  | add_wall(wall: Name, bolts: Bolts)  // record a wall, with each bolt as NAME=X,Y
   // record a hold's outline, with its bolt hole at 0,0
   | add_hold(hold: NewName, corners: List<Position>)
   // replace a hold's outline, and leave the hold where it is
@@ -76,29 +76,33 @@ SetRoute is cli.Cli {
 }
 
 type NewRoutes = List<NewName> where it.size > 0
-type Bolts = List<Bolt> where it.size > 0
-data Bolt { name: NewName, position: Position }
+type Bolts = List<Text> where it.size > 0
 
-Bolt is Shown, FromText {
-  misfit = "must be NAME=X,Y, in millimeters up to 1000000, with at most 2 decimal places"
+fn read_bolt(argument: Str) -> (Name, Position) fails cli.Error {
+  (name, some(position)) = argument.cut_last('=') else fail malformed_bolt()
+  (names.read_new(:bolt, name), Position.read(position) else fail malformed_bolt())
+}
 
-  fn text(self) -> Text { "{@name}={@position}" }
-
-  fn read(text: Str) -> Bolt? {
-    (name, position) = text.cut_last('=')
-    Bolt { name: try NewName.of(name), position: try Position.read(try position) }
-  }
+fn malformed_bolt() -> cli.Error {
+  cli.invalid(
+    "holds",
+    "BOLTS must be NAME=X,Y, in millimeters up to 1000000, with at most 2 decimal places",
+  )
 }
 
 // Returns what to tell the user.
 fn run(command: Command, path: Path) -> Text {
   match command {
-    :add_wall(wall, bolts) => change(path, (edit ledger) => {
-      names.check_new([wall], ledger.walls.keys())
-      names.check_new(bolts.map(bolt => bolt.name), [])
-      ledger.add_wall(wall, Wall(bolts.map(bolt => (bolt.name, bolt.position))))
-      "added wall {wall}, with {bolts.size.with_noun("bolt", "bolts")}\n"
-    })
+    :add_wall(name, arguments) => {
+      wall = names.read_new(:wall, name)
+      bolts = arguments.map(argument => read_bolt(argument))
+      change(path, (edit ledger) => {
+        names.check_new([wall], ledger.walls.keys())
+        names.check_new(bolts.map(((bolt, _)) => bolt), [])
+        ledger.add_wall(wall, Wall(bolts))
+        "added wall {wall}, with {bolts.size.with_noun("bolt", "bolts")}\n"
+      })
+    }
     :add_hold(hold, corners) => change(path, (edit ledger) => {
       names.check_new([hold], ledger.footprints.keys())
       ledger.add_hold(hold, Footprint(corners))
@@ -228,6 +232,7 @@ fn main() -> u8 {
         for line in refused.failures { _ = report_error(1, "refused: {line}") }
         1
       }
+      cli.Error(error) => cli.report(error)
       BadPlan(problem) => report_error(2, "{problem}")
       UnreadablePlan(plan) => report_error(2, "{plan.error}")
       Damaged(damage) => report_error(3, "the ledger is damaged: {damage}")

@@ -1,11 +1,32 @@
 // Keeps the command from giving out a name that a reader couldn't tell from another. The library
 // compares names exactly, and doesn't ask this of them, so that any saved ledger can still be read.
+import cli
 import unicode
 import ./holds/ledger { Name }
 
 pub type NewName = Name
   where unicode.trim(it) == it and not appearance(it).is_empty(),
     "can't be invisible or have a space at either end"
+
+// Where on the command line a new name is given, and what `--help` calls it.
+pub table Argument | label: Literal {
+  wall             | "WALL"
+  bolt             | "BOLTS"
+}
+
+fn Argument.error(self, reason: Literal) -> cli.Error { cli.invalid("holds", "{@label}: {reason}") }
+
+// Fails unless the command may give out that name.
+pub fn read_new(argument: Argument, text: Str) -> Name fails cli.Error {
+  if argument is :bolt and text.has('=') {
+    fail argument.error("a name can't have =, so give each bolt as its own argument")
+  }
+
+  name = Name.of(text) else fail argument.error(
+    "can't be empty, have a space at either end or have control characters"
+  )
+  NewName.of(name) else fail argument.error("can't be invisible or have a space at either end")
+}
 
 pub data LookAlike { name: Name, other: Name }
 
