@@ -154,3 +154,20 @@ test "a bolt is listed as one bolt, and its name is otherwise judged as a wall's
     expect run_command("walls").stdout.count("=") == if as_bolt.exit_code == 0 { 2 } else { 0 }
   })
 }
+
+test "a route that ends in a no-break space can be set and added to" with scenarios {
+  with_gym(() => {
+    saved = read_file("holds.json") else panic("the gym was saved")
+    write_file("holds.json", saved.replace("\"red\"", "\"red\u{a0}\""))
+    write_file("plan.tsv", "jug\tcave\ta\t0\n")
+    for command in [
+      "set 'red\u{a0}' plan.tsv",
+      "share jug 'red\u{a0}'",
+      "place crimp cave b --route 'red\u{a0}'",
+    ] {
+      expect run_command(command).exit_code == 0
+    }
+
+    expect run_command("routes").stdout == "red\u{a0}: crimp, jug\n"
+  })
+}
