@@ -1,5 +1,9 @@
 // Tries each way of giving out a name, with names that do and don't look like one that's in use.
 import server/scenarios { CommandResult, read_file, run_command, write_file }
+import ./holds/ledger { Ledger, Spot, Wall }
+import ./holds/footprint { Footprint }
+import ./holds/storage
+import ./holds/units { Position }
 import ./main
 
 // Each takes the first name, and then tries to give out the second beside it.
@@ -169,5 +173,47 @@ test "a route that ends in a no-break space can be set and added to" with scenar
     }
 
     expect run_command("routes").stdout == "red\u{a0}: crimp, jug\n"
+  })
+}
+
+// The library gives that one name to a wall, a bolt, a hold and the route that the jug is on.
+fn save_gym_with(name: Name) {
+  var ledger = Ledger()
+  ledger.add_wall(name, Wall([(name, Position { x: 0, y: 0 }), ("b", Position { x: 100, y: 0 })]))
+  footprint =
+    Footprint([Position { x: -5, y: -5 }, Position { x: 5, y: -5 }, Position { x: 0, y: 5 }])
+  ledger.add_hold(name, footprint)
+  ledger.add_hold("jug", footprint)
+  ledger.place("jug", Spot { wall: name, bolt: "b" }, name)
+  write_file("holds.json", storage.encode(ledger))
+}
+
+type NamePieces = Pieces where Name.of(joined(it)) is not none
+
+test "every command can use any name that a ledger has" (pieces: NamePieces) with scenarios {
+  set_time_limit(120s)
+  name: Name = joined(pieces)
+  scenarios.run(main.main, autostart: false, () => {
+    save_gym_with(name)
+    spot = "'{name}' '{name}'"
+    placed = CommandResult { stdout: "{name}: wall {name}, bolt {name}, 0 degrees, on {name}\n" }
+    expect run_command("place '--route={name}' -- '{name}' {spot}") == placed
+    expect run_command("remove jug '--route={name}'").stdout == "jug: in storage\n"
+    write_file("plan.tsv", run_command("plan -- '{name}'").stdout)
+    for command in [
+      "set --try -- '{name}' plan.tsv",
+      "set -- '{name}' plan.tsv",
+      "share -- '{name}' '{name}'",
+      "move -- '{name}' {spot}",
+      "turn -- '{name}' 0",
+      "remeasure -- '{name}' {triangle}",
+    ] {
+      expect run_command(command) == placed
+    }
+
+    expect run_command("share -- '{name}' red").exit_code == 0
+    for command in ["take-down", "remove", "forget-hold", "forget-wall"] {
+      expect run_command("{command} -- '{name}'").exit_code == 0
+    }
   })
 }
