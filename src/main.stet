@@ -34,12 +34,12 @@ type Command =
   | place(hold: Name, wall: Name, bolt: Name, Place)  // bolt a hold on for a route
   | turn(hold: Name, angle: Degrees)  // set a hold's angle
   | move(hold: Name, wall: Name, bolt: Name, Move)  // move a hold to a bolt on any wall
-  | share(hold: Name, route: NewName)  // add a placed hold to another route
+  | share(hold: Name, route: Name)  // add a placed hold to another route
   | remove(hold: Name, Remove)  // take a hold off its wall, and all of its routes
   | take_down(route: Name)  // take down a route, leaving the holds that others use
   // give a route just a plan's holds
   // Each line has a hold, wall, bolt, angle and optionally `exact`, with tabs between.
-  | set(route: NewName, file: cli.File, SetRoute)
+  | set(route: Name, file: cli.File, SetRoute)
   | forget_wall(wall: Name)  // drop the record of an empty wall
   | forget_hold(hold: Name)  // drop the record of a hold that's in storage
   | plan(route: Name)        // print a route's plan, with a line for each hold
@@ -48,7 +48,7 @@ type Command =
   | walls                    // list each wall's bolts
 
 data Place {
-  routes: NewRoutes,   // a route that it's for, which may be a new one
+  routes: Routes,      // a route that it's for, which may be a new one
   angle: Degrees = 0,  // how far to turn it
 }
 
@@ -75,7 +75,7 @@ SetRoute is cli.Cli {
   within as "--within MM", swing as "--swing DEGREES", is_trial as "--try"
 }
 
-type NewRoutes = List<NewName> where it.size > 0
+type Routes = List<Name> where it.size > 0
 type Bolts = List<Text> where it.size > 0
 
 fn read_bolt(argument: Str) -> (Name, Position) fails cli.Error {
@@ -97,14 +97,14 @@ fn run(command: Command, path: Path) -> Text {
       wall = names.read_new(:wall, name)
       bolts = arguments.map(argument => read_bolt(argument))
       change(path, (edit ledger) => {
-        names.check_new([wall], ledger.walls.keys())
-        names.check_new(bolts.map(((bolt, _)) => bolt), [])
+        names.check_look_alikes([wall], ledger.walls.keys())
+        names.check_look_alikes(bolts.map(((bolt, _)) => bolt), [])
         ledger.add_wall(wall, Wall(bolts))
         "added wall {wall}, with {bolts.size.with_noun("bolt", "bolts")}\n"
       })
     }
     :add_hold(hold, corners) => change(path, (edit ledger) => {
-      names.check_new([hold], ledger.footprints.keys())
+      names.check_look_alikes([hold], ledger.footprints.keys())
       ledger.add_hold(hold, Footprint(corners))
       report.hold(ledger, hold)
     })
@@ -113,7 +113,7 @@ fn run(command: Command, path: Path) -> Text {
       report.hold(ledger, hold)
     })
     :place(hold, wall, bolt, place) => change(path, (edit ledger) => {
-      names.check_new(place.routes, ledger.routes().keys())
+      names.check_routes(:route_option, place.routes, ledger.routes().keys())
       ledger.place(hold, Spot { wall, bolt, angle: place.angle }, place.routes[0])
       for route in place.routes[1..] { ledger.share(hold, route) }
       report.hold(ledger, hold)
@@ -128,7 +128,7 @@ fn run(command: Command, path: Path) -> Text {
       report.hold(ledger, hold)
     })
     :share(hold, route) => change(path, (edit ledger) => {
-      names.check_new([route], ledger.routes().keys())
+      names.check_routes(:route, [route], ledger.routes().keys())
       ledger.share(hold, route)
       report.hold(ledger, hold)
     })
@@ -176,7 +176,7 @@ fn run(command: Command, path: Path) -> Text {
 }
 
 fn set_route(edit ledger: Ledger, route: Name, plan: [Request], leeway: Leeway) -> Text {
-  names.check_new([route], ledger.routes().keys())
+  names.check_routes(:route, [route], ledger.routes().keys())
   old_holds = ledger.holds_on(route)
   ledger.set_route(route, plan, leeway)
   left = old_holds.filter(hold => not ledger.is_on(hold, route))

@@ -12,6 +12,8 @@ pub type NewName = Name
 pub table Argument | label: Literal {
   wall             | "WALL"
   bolt             | "BOLTS"
+  route            | "ROUTE"
+  route_option     | "--route"
 }
 
 fn Argument.error(self, reason: Literal) -> cli.Error { cli.invalid("holds", "{@label}: {reason}") }
@@ -28,6 +30,16 @@ pub fn read_new(argument: Argument, text: Str) -> Name fails cli.Error {
   NewName.of(name) else fail argument.error("can't be invisible or have a space at either end")
 }
 
+// A command may name a new route or an old one, and only a new one's name is judged.
+pub fn check_routes(argument: Argument, routes: [Name], in_use: [Name])
+    fails cli.Error | LookAlike {
+  for route in routes {
+    if not in_use.has(route) { _ = read_new(argument, route) }
+  }
+
+  check_look_alikes(routes, in_use)
+}
+
 pub data LookAlike { name: Name, other: Name }
 
 pub LookAlike is Shown {
@@ -37,7 +49,7 @@ pub LookAlike is Shown {
 }
 
 // Fails if one of the names is new, and looks like another of them or one that's in use.
-pub fn check_new(names: [Name], in_use: [Name]) fails LookAlike {
+pub fn check_look_alikes(names: [Name], in_use: [Name]) fails LookAlike {
   var seen: Map<Text, Name> = Map.of(in_use, name => (appearance(name), name))
   for name in names {
     if in_use.has(name) { continue }

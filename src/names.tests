@@ -217,3 +217,15 @@ test "every command can use any name that a ledger has" (pieces: NamePieces) wit
     }
   })
 }
+
+test "a new route's bad name is reported before any refusal" with scenarios {
+  reason = "can't be invisible or have a space at either end"
+  with_gym(() => {
+    write_file("plan.tsv", "pinch\tcave\ta\t0\n")
+    expect run_command("set 'red\u{a0}' plan.tsv") == rejected("ROUTE: {reason}")
+    expect run_command("place jug cave a --route 'red\u{200b}' --route 'red\u{a0}'")
+      == rejected("--route: {reason}")
+    expect run_command("--ledger new.json share jug 'red\u{a0}'") == rejected("ROUTE: {reason}")
+    expect read_file("new.json") is none
+  })
+}
