@@ -229,3 +229,10 @@ test "a new route's bad name is reported before any refusal" with scenarios {
     expect read_file("new.json") is none
   })
 }
+
+test "a name that begins with a byte order mark is listed with it" with scenarios {
+  scenarios.run(main.main, autostart: false, () => {
+    expect run_command("add-hold '\u{feff}jug' {triangle}").exit_code == 0
+    expect run_command("holds").stdout == "\u{feff}jug: in storage\n"
+  })
+}
