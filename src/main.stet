@@ -240,6 +240,6 @@ fn main() -> u8 {
     }
   }
 
-  for line in output.lines() { Console.print(line) }
+  if not output.is_empty() { Console.print(output.trim_suffix("\n")) }
   0
 }
