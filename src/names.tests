@@ -236,3 +236,11 @@ test "a name that begins with a byte order mark is listed with it" with scenario
     expect run_command("holds").stdout == "\u{feff}jug: in storage\n"
   })
 }
+
+test "a new route or hold can't have a comma" with scenarios {
+  with_gym(() => {
+    expect run_command("place crimp cave b --route 'red, blue'")
+      == rejected("--route: can't have a comma")
+    expect run_command("add-hold 'crimp, small' {triangle}") == rejected("HOLD: can't have a comma")
+  })
+}
