@@ -244,3 +244,33 @@ test "a new route or hold can't have a comma" with scenarios {
     expect run_command("add-hold 'crimp, small' {triangle}") == rejected("HOLD: can't have a comma")
   })
 }
+
+test "a new hold or route reads as one name in a list, and is otherwise judged as a wall is" (
+  pieces: NamePieces,
+) with scenarios {
+  set_time_limit(120s)
+  name = joined(pieces)
+  with_gym(() => {
+    as_wall = run_command("add-wall -- '{name}' a=0,0")
+    before = read_file("holds.json") else panic("the gym was saved")
+    write_file("plan.tsv", "crimp\tcave\tb\t0\n")
+    for (label, command) in [
+      ("HOLD", "add-hold -- '{name}' {triangle}"),
+      ("--route", "place crimp cave b '--route={name}'"),
+      ("--route", "place crimp cave b --route red '--route={name}'"),
+      ("ROUTE", "share -- jug '{name}'"),
+      ("ROUTE", "set -- '{name}' plan.tsv"),
+    ] {
+      write_file("holds.json", before)
+      outcome = run_command(command)
+      if name.has(',') {
+        expect outcome == rejected("{label}: can't have a comma")
+      } else {
+        expect outcome.exit_code == as_wall.exit_code
+        expect outcome.stderr == as_wall.stderr.replace("WALL", label)
+      }
+
+      expect (read_file("holds.json") != before) == (outcome.exit_code == 0)
+    }
+  })
+}
