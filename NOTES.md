@@ -15,7 +15,7 @@
 9. Setting a route from its own printed plan changes nothing.
 10. Remeasuring never moves or turns a hold, changes a route, or alters another hold's outline.
 11. Once a hold is remeasured, its old outline plays no part in any answer.
-12. The command never gives a new bolt a name with `=`.
+12. The command never gives a new bolt a name with `=`, or a new hold or route a name with a comma.
 13. Every wall, bolt, hold and route that a ledger has can be used by its exact name.
 
 ## Other rules
@@ -26,6 +26,7 @@
 - Names are compared exactly, even in the command, so `Red` and `red` are two names, as are names with like letters from different alphabets. A name can't be empty, have a space at either end or have control characters.
 - The command also refuses to give out a name that's invisible, or has another kind of space at either end, such as a no-break one. Nor may a new name look like another of its kind, by differing only in invisible characters, in the kind or number of spaces in a gap, or in how an accent was typed. The library allows all of those, and a ledger that has them can still be used.
 - A new bolt's name is all that comes before its argument's last `=`. If that has another `=`, the message says to give each bolt as its own argument, whatever else is wrong with it. Any other bad name gets the reason that a wall's would. Both exit with 2.
+- `add-wall` and `add-hold` always take their names as new, so a bad one exits with 2 before the ledger is read, even if the ledger has it.
 - A route is new if the ledger lacks it when the command starts. A new one with a bad name exits with 2, ahead of any refusal, though a malformed plan or a ledger that's damaged or unreadable may be reported first.
 - A route exists for as long as it has a hold, and may span walls. Sharing a hold with a route that has it already changes nothing.
 - `turn` sets the angle, and doesn't add to it. `move` keeps the angle unless it's given one.

@@ -11,7 +11,7 @@ import ./holds/plans { BadPlan, Request }
 import ./holds/refusal { Refusal, RefusedPlan }
 import ./holds/storage { Damaged }
 import ./holds/units { Degrees, Position }
-import ./names { LookAlike, NewName }
+import ./names { LookAlike }
 import ./report
 
 // Every write goes through `io.update`, which takes turns with other runs and replaces a file
@@ -28,7 +28,7 @@ data Options {
 type Command =
   | add_wall(wall: Name, bolts: Bolts)  // record a wall, with each bolt as NAME=X,Y
   // record a hold's outline, with its bolt hole at 0,0
-  | add_hold(hold: NewName, corners: List<Position>)
+  | add_hold(hold: Name, corners: List<Position>)
   // replace a hold's outline, and leave the hold where it is
   | remeasure(hold: Name, corners: List<Position>)
   | place(hold: Name, wall: Name, bolt: Name, Place)  // bolt a hold on for a route
@@ -103,11 +103,14 @@ fn run(command: Command, path: Path) -> Text {
         "added wall {wall}, with {bolts.size.with_noun("bolt", "bolts")}\n"
       })
     }
-    :add_hold(hold, corners) => change(path, (edit ledger) => {
-      names.check_look_alikes([hold], ledger.footprints.keys())
-      ledger.add_hold(hold, Footprint(corners))
-      report.hold(ledger, hold)
-    })
+    :add_hold(name, corners) => {
+      hold = names.read_new(:hold, name)
+      change(path, (edit ledger) => {
+        names.check_look_alikes([hold], ledger.footprints.keys())
+        ledger.add_hold(hold, Footprint(corners))
+        report.hold(ledger, hold)
+      })
+    }
     :remeasure(hold, corners) => change(path, (edit ledger) => {
       ledger.remeasure(hold, Footprint(corners))
       report.hold(ledger, hold)

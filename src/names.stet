@@ -1,17 +1,15 @@
-// Keeps the command from giving out a name that a reader couldn't tell from another. The library
-// compares names exactly, and doesn't ask this of them, so that any saved ledger can still be read.
+// Keeps the command from giving out a name that a reader would take for another, or for several.
+// The library compares names exactly, and doesn't ask this of them, so that any saved ledger can
+// still be read.
 import cli
 import unicode
 import ./holds/ledger { Name }
-
-pub type NewName = Name
-  where unicode.trim(it) == it and not appearance(it).is_empty(),
-    "can't be invisible or have a space at either end"
 
 // Where on the command line a new name is given, and what `--help` calls it.
 pub table Argument | label: Literal {
   wall             | "WALL"
   bolt             | "BOLTS"
+  hold             | "HOLD"
   route            | "ROUTE"
   route_option     | "--route"
 }
@@ -24,10 +22,19 @@ pub fn read_new(argument: Argument, text: Str) -> Name fails cli.Error {
     fail argument.error("a name can't have =, so give each bolt as its own argument")
   }
 
+  if argument is :hold | :route | :route_option and text.has(',') {
+    fail argument.error("can't have a comma")
+  }
+
   name = Name.of(text) else fail argument.error(
     "can't be empty, have a space at either end or have control characters"
   )
-  NewName.of(name) else fail argument.error("can't be invisible or have a space at either end")
+
+  if unicode.trim(name) != name or appearance(name).is_empty() {
+    fail argument.error("can't be invisible or have a space at either end")
+  }
+
+  name
 }
 
 // A command may name a new route or an old one, and only a new one's name is judged.

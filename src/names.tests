@@ -274,3 +274,30 @@ test "a new hold or route reads as one name in a list, and is otherwise judged a
     }
   })
 }
+
+test "a wall or a bolt may have a comma, and all but a bolt may have =" with scenarios {
+  with_gym(() => {
+    expect run_command("add-wall 'a=b, c' 1,2=0,0").exit_code == 0
+    expect run_command("add-hold size=S {triangle}").exit_code == 0
+    expect run_command("place size=S 'a=b, c' 1,2 --route grade=6a").exit_code == 0
+  })
+}
+
+test "several names that couldn't be new are used together" with scenarios {
+  square = `"outline":["-10,-10","10,-10","10,10","-10,10"]`
+  saved = `{"walls":{"cave":{"A1":"0,0","A2=B2":"100,0","A3":"200,0"}},`
+    + `"holds":{"crimp, small":{`
+    + square
+    + `},"jug":{`
+    + square
+    + `,"placed":{"wall":"cave","bolt":"A1","angle":0,"routes":["green, gold","red\u00a0"]}}}}`
+  crimp = "crimp, small: wall cave, bolt A2=B2, 0 degrees, on green, gold, red\u{a0}\n"
+  scenarios.run(main.main, autostart: false, () => {
+    write_file("holds.json", saved)
+    write_file("plan.tsv", "crimp, small\tcave\tA2=B2\t0\n")
+    expect run_command("place 'crimp, small' cave A2=B2 --route 'red\u{a0}' --route 'green, gold'")
+      == CommandResult { stdout: crimp }
+    expect run_command("set 'red\u{a0}' plan.tsv")
+      == CommandResult { stdout: "{crimp}jug: wall cave, bolt A1, 0 degrees, on green, gold\n" }
+  })
+}
