@@ -185,6 +185,21 @@ test "a plan that's malformed, empty or unreadable exits with 2" with scenarios 
   })
 }
 
+test "a plan that was saved from a spreadsheet is set" with scenarios {
+  with_gym(() => {
+    sheet = "crimp\tcave\tA3\t15\texact\t\r\n\t\t\t\t\t\r\nbig jug\tcave\tA2\t0\t\t\r\n"
+    expect set("red", sheet, "--within 100") == prints([
+      "crimp: wall cave, bolt A3, 15 degrees, on red",
+      "big jug: wall cave, bolt A1, 0 degrees, on red (asked for bolt A2, 0 degrees)",
+    ])
+    expect set("red", "crimp\tcave\tA3\t15\t\n\t\t\t\t\npinch\tcave\tA2\t0\t\texact\n")
+      == CommandResult {
+        exit_code: 2,
+        stderr: "holds: line 3: only the word exact may follow the angle\n",
+      }
+  })
+}
+
 test "a route's name is checked as it is for place" with scenarios {
   plan = "crimp\tcave\tB1\t0"
   with_gym(() => {
