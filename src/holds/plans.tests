@@ -49,3 +49,35 @@ test "a plan reads back from its text" (first: Request, more: List<Request>) {
   expect decode(encode(plan)).map(request => Request { ..request, line: 0 })
     == plan.map(request => Request { ..request, line: 0 })
 }
+
+// Lines that are good, blank and malformed.
+table Row  | text: Str {
+  plain    | "jug\tcave\ta\t0"
+  exact    | "rail\tslab\tb\t15\texact"
+  blank    | ""
+  space    | " "
+  no_angle | "jug\tcave\ta"
+  no_hold  | "\tjug\tcave\ta\t0"
+  gap      | "jug\tcave\ta\t0\t\texact"
+  spaced   | "jug\tcave\ta\t0\t "
+}
+
+type Tabs = Int where 0 <= it <= 6
+
+// A tool that only knows LF puts the tabs that it adds after a CR.
+data PaddedRow { row: Row, tabs: Tabs, has_cr: Bool, tabs_after_cr: Tabs }
+
+fn answer(text: Str) -> (List<Request>, BadPlan?) {
+  (decode(text) catch problem { return ([], problem) }, none)
+}
+
+test "tabs at the end of a plan's lines never change the answer" (rows: List<PaddedRow>) {
+  var bare = List<Text>(), padded = List<Text>()
+  for line in rows {
+    cr = if line.has_cr { "\r" } else { "" }
+    bare.push(line.row.text + cr)
+    padded.push(line.row.text + "\t".repeat(line.tabs) + cr + "\t".repeat(line.tabs_after_cr))
+  }
+
+  expect answer(padded.join("\n")) == answer(bare.join("\n"))
+}
