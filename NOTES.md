@@ -17,6 +17,7 @@
 11. Once a hold is remeasured, its old outline plays no part in any answer.
 12. The command never gives a new bolt a name with `=`, or a new hold or route a name with a comma.
 13. Every wall, bolt, hold and route that a ledger has can be used by its exact name.
+14. Tabs at the end of a plan's lines never change the answer.
 
 ## Other rules
 - Holds that only touch do overlap, since real holds need some gap to be bolted on.
@@ -41,8 +42,8 @@
 - Except with `--try`, exit code 0 means that a change was saved, and 1 or 2 that it wasn't. After any other, list the ledger to see. A change is kept even if its message can't be printed, which exits with 101, or 141 for a closed pipe.
 
 ## Rules for plans
-- A plan has a line for each hold: hold, wall, bolt, angle and optionally `exact`, separated by tabs. Empty lines are skipped but counted, and lines may end in CRLF.
-- Fields aren't trimmed, and names and angles are read as on the command line. So a line of spaces, an empty fifth field and a line that isn't UTF-8 are all malformed. Only the first malformed line is reported.
+- A plan has a line for each hold: hold, wall, bolt, angle and optionally `exact`, separated by tabs. Lines may end in CRLF. Tabs at the end of a line are ignored, on either side of the CR, and a line that's then empty is skipped but counted.
+- Fields aren't trimmed, and names and angles are read as on the command line. So a line of spaces, an empty field before a filled one and a line that isn't UTF-8 are all malformed. Only the first malformed line is reported.
 - A byte order mark at the start of a plan is dropped. So if the first hold's name really begins with that character, `plan` prints an empty line first.
 - `plan` prints four fields, sorted by wall name, then lowest bolt, then leftmost. It refuses an unknown route.
 - `set` checks the route's name as `place` does, and then takes four steps:

@@ -69,17 +69,23 @@ pub fn encode(plan: [Request]) -> Text {
   if text.starts_with(byte_order_mark) { "\n" + text } else { text }
 }
 
-// Empty lines are skipped but counted, and a line may end in CRLF.
+// A line may end in CRLF or in empty fields. One with nothing else is skipped but counted.
 pub fn decode(text: [u8]) -> List<Request> fails BadPlan {
   var plan = List<Request>()
   for at, line in (text.strip_prefix(byte_order_mark) else text).split('\n').list() {
-    contents = line.strip_suffix("\r") else line
+    contents = without_ending(line)
     if contents.is_empty() { continue }
     plan.push(read_request(at + 1, contents) catch flaw { fail :malformed(at + 1, flaw) })
   }
 
   if plan.is_empty() { fail :no_holds }
   plan
+}
+
+// Tabs come after the CR if they were added by a tool that only knows LF.
+fn without_ending(line: [u8]) -> [u8] {
+  trimmed = line.trim_end_chars("\t")
+  (trimmed.strip_suffix("\r") else trimmed).trim_end_chars("\t")
 }
 
 fn read_request(line: Int, contents: [u8]) -> Request fails Flaw {

@@ -11,7 +11,7 @@ test "empty lines are skipped but counted, and lines may end in CRLF" {
 }
 
 test "a plan needs a hold" {
-  expect decode(each("", "\n", "\r\n\n", "\u{feff}")) fails :no_holds
+  expect decode(each("", "\n", "\r\n\n", "\u{feff}", "\u{feff}\t\t\r\n\t")) fails :no_holds
 }
 
 test "a malformed line is reported by its number" {
@@ -19,14 +19,17 @@ test "a malformed line is reported by its number" {
     (" ", Flaw.fields),
     ("jug cave a 0", Flaw.fields),
     ("jug\tcave\ta", Flaw.fields),
+    ("jug\tcave\ta\t", Flaw.fields),
     ("\tcave\ta\t0", Flaw.bad_name),
     ("jug\t cave\ta\t0", Flaw.bad_name),
     ("jug\tcave\ta\u{1b}\t0", Flaw.bad_name),
-    ("jug\tcave\ta\t", Flaw.bad_angle),
+    ("jug\tcave\ta\t\texact", Flaw.bad_angle),
+    ("jug\tcave\ta\t0 \t", Flaw.bad_angle),
     ("jug\tcave\ta\t0.125", Flaw.bad_angle),
     ("jug\tcave\ta\tnan", Flaw.bad_angle),
     ("jug\tcave\ta\t1e30", Flaw.bad_angle),
-    ("jug\tcave\ta\t0\t", Flaw.bad_ending),
+    ("jug\tcave\ta\t0\t\texact", Flaw.bad_ending),
+    ("jug\tcave\ta\t0\t \t", Flaw.bad_ending),
     ("jug\tcave\ta\t0\tExact", Flaw.bad_ending),
     ("jug\tcave\ta\t0\texact\texact", Flaw.bad_ending),
   )
