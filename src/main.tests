@@ -129,7 +129,7 @@ test "a hold is removed from each route that's named, or from none of them" with
 test "a wall or a hold can be forgotten once it's out of use" with scenarios {
   with_gym(() => {
     expect run_command("forget-wall cave") == refused("wall cave still has holds on it")
-    expect run_command("forget-hold jug") == refused("jug is already on wall cave, at bolt b")
+    expect run_command("forget-hold jug") == refused("jug is still on wall cave, at bolt b")
     _ = run_command("remove jug")
     expect run_command("forget-wall cave") == prints(["forgot wall cave"])
     expect run_command("forget-hold jug") == prints(["forgot hold jug"])
