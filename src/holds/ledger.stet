@@ -167,6 +167,9 @@ pub fn Ledger.forget_wall(edit self, name: Name) fails Refusal {
   claim succeeds == ((old @walls).has(name) and (old self).has_nothing_on(name))
   claim if fails { identical(self, old self) } else { not @walls.has(name) }
   claim @differs_only_in_wall(name, old self)
+  claim if fails Refusal(refusal) {
+    if @walls.has(name) { refusal == :wall_in_use(name) } else { refusal == :unknown_wall(name) }
+  }
 
   if not @walls.has(name) { fail :unknown_wall(name) }
   if @placements.any((_, placed) => placed.spot.wall == name) { fail :wall_in_use(name) }
@@ -178,6 +181,13 @@ pub fn Ledger.forget_hold(edit self, name: Name) fails Refusal {
   claim succeeds == ((old @footprints).has(name) and not (old @placements).has(name))
   claim if fails { identical(self, old self) } else { not @footprints.has(name) }
   claim @differs_only_in_footprint(name, old self)
+  claim if fails Refusal(refusal) {
+    if @placements.get(name) is some(placed) {
+      refusal == :still_placed(name, placed.spot.wall, placed.spot.bolt)
+    } else {
+      refusal == :unknown_hold(name)
+    }
+  }
 
   if not @footprints.has(name) { fail :unknown_hold(name) }
   if @placements.get(name) is some(placed) {

@@ -6,6 +6,7 @@ import ./units { Degrees }
 pub type Refusal =
   | blocked(holds: List<Text>)
   | already_placed(hold: Text, wall: Text, bolt: Text)
+  | still_placed(hold: Text, wall: Text, bolt: Text)
   | not_placed(Text)
   | not_on_route(hold: Text, route: Text)
   | unknown_route(Text)
@@ -26,6 +27,7 @@ pub Refusal is Shown {
       :blocked([hold]) => "{hold} is in the way"
       :blocked(holds) => "{holds.sorted().join(", ")} are in the way"
       :already_placed(hold, wall, bolt) => "{hold} is already on wall {wall}, at bolt {bolt}"
+      :still_placed(hold, wall, bolt) => "{hold} is still on wall {wall}, at bolt {bolt}"
       :not_placed(hold) => "{hold} isn't on a wall"
       :not_on_route(hold, route) => "{hold} isn't on route {route}"
       :unknown_route(route) => "there's no route named {route}"
