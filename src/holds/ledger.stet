@@ -191,7 +191,7 @@ pub fn Ledger.forget_hold(edit self, name: Name) fails Refusal {
 
   if not @footprints.has(name) { fail :unknown_hold(name) }
   if @placements.get(name) is some(placed) {
-    fail :already_placed(name, placed.spot.wall, placed.spot.bolt)
+    fail :still_placed(name, placed.spot.wall, placed.spot.bolt)
   }
 
   @footprints.swap_remove(name)
