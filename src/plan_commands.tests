@@ -127,6 +127,17 @@ test "a line's unknown wall or bolt is reported before its hold being in use" wi
   })
 }
 
+// The command saves a hold's routes in order, so only an edited ledger has them out of order.
+test "the routes that a hold is in use on are sorted, however the ledger lists them"
+    with scenarios {
+  with_gym(() => {
+    saved = read_file("holds.json") else panic("the gym was saved")
+    write_file("holds.json", saved.replace(`["blue"]`, `["green","blue"]`))
+    expect set("red", "pinch\tcave\tA3\t0\n")
+      == refused(["line 1: pinch is in use on blue, green, at wall cave, bolt A2, 0 degrees"])
+  })
+}
+
 test "a hold that's turned to fit says what it asked for" with scenarios {
   with_gym(() => {
     plan = "rail\tcave\tA1\t0\n"
