@@ -1,7 +1,7 @@
 # Notes
 
 ## Open questions
-- **What if a hold that's up is remeasured, and its new outline overlaps a neighbor?** The ticket says that the outline is replaced, larger or smaller, and names no such refusal. But that would break rule 1, and leave a ledger that no later run could read. So it's refused, as a turn would be: it names the holds in the way, and changes nothing. Remeasure, move or remove those first.
+None.
 
 ## Rules that must always hold
 1. No two holds on a wall overlap or share a bolt, whatever routes they're on.
@@ -25,7 +25,7 @@
 - `move`, `turn` and `remove` may change a shared hold, and that changes every route that uses it. The command names those routes.
 - A turn needs no room to swing. Only the final angle is checked, since a hold can be unbolted and put back.
 - Names are compared exactly, even in the command, so `Red` and `red` are two names, as are names with like letters from different alphabets. A name can't be empty, have a space at either end or have control characters.
-- The command also refuses to give out a name that's invisible, or has another kind of space at either end, such as a no-break one. Nor may a new name look like another of its kind, by differing only in invisible characters, in the kind or number of spaces in a gap, or in how an accent was typed. The library allows all of those, and a ledger that has them can still be used.
+- The command also refuses to give out a name that's invisible, or has another kind of space at either end, such as a no-break one. Nor may a new name look like another of its kind, by differing only in invisible characters, in the kind or number of spaces in a gap, or in how an accent was typed. The library allows all of those.
 - A new bolt's name is all that comes before its argument's last `=`. If that has another `=`, the message says to give each bolt as its own argument, whatever else is wrong with it. Any other bad name gets the reason that a wall's would. Both exit with 2.
 - `add-wall` and `add-hold` always take their names as new, so a bad one exits with 2 before the ledger is read, even if the ledger has it.
 - A route is new if the ledger lacks it when the command starts. A new one with a bad name exits with 2, ahead of any refusal, though a malformed plan or a ledger that's damaged or unreadable may be reported first.
