@@ -144,6 +144,7 @@ fn joined(pieces: [Piece]) -> Text { pieces.map(piece => piece.text).join("") }
 
 test "a bolt is listed as one bolt, and its name is otherwise judged as a wall's" (pieces: Pieces)
     with scenarios {
+  set_time_limit(120s)
   name = joined(pieces)
   scenarios.run(main.main, autostart: false, () => {
     as_wall = run_command("--ledger other.json add-wall -- '{name}' a=0,0")
