@@ -243,6 +243,10 @@ fn main() -> u8 {
     }
   }
 
-  if not output.is_empty() { Console.print(output.trim_suffix("\n")) }
+  // `lines` would drop a byte order mark from the start of the first name.
+  if output.strip_suffix("\n") is some(text) {
+    for line in text.split('\n') { Console.print(line) }
+  }
+
   0
 }

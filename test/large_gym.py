@@ -4,6 +4,7 @@
 import json
 import math
 import os
+import signal
 import subprocess
 import time
 
@@ -52,3 +53,8 @@ assert len(run("routes")) == 2_000
 assert len(run("walls")) == 21
 run("forget-hold", "h1")
 run("forget-wall", "w19", code=1)
+
+# The reader leaves partway through a listing, as `head` does.
+with subprocess.Popen([os.environ["PROGRAM"], "holds"], stdout=subprocess.PIPE) as listing:
+    listing.stdout.readline()
+assert listing.returncode == -signal.SIGPIPE, listing.returncode
