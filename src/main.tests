@@ -1,9 +1,10 @@
-// These tests run the real main on a simulated machine.
-import server/scenarios {
-  CommandResult, check_all_or_nothing, check_concurrent, read_file, run_command, write_file,
+// Tries the command as a whole, and those of its commands that have no file of tests to themselves.
+import server/scenarios { CommandResult, check_all_or_nothing, check_concurrent, run_command }
+import ./harness {
+  edit_ledger, in_empty_folder, prints, read_ledger, refused, with_gym, write_ledger,
 }
 
-const setup = [
+const setup: List<Text> = [
   "add-wall cave a=0,0 b=100,0 c=200,0",
   "add-wall slab a=0,0 b=-100,0.5",
   "add-hold jug -10,-10 10,-10 10,10 -10,10",
@@ -12,21 +13,8 @@ const setup = [
   "place jug cave b --route red",
 ]
 
-fn with_gym(scene: fn()) {
-  scenarios.run(main, autostart: false, () => {
-    for command in setup { expect run_command(command).exit_code == 0 }
-    scene()
-  })
-}
-
-fn prints(lines: [Str]) -> CommandResult { CommandResult { stdout: lines.join("\n") + "\n" } }
-
-fn refused(reason: Str) -> CommandResult {
-  CommandResult { exit_code: 1, stderr: "holds: refused: {reason}\n" }
-}
-
 test "what's placed is listed" with scenarios {
-  with_gym(() => {
+  with_gym(setup, () => {
     rail = "rail: wall cave, bolt a, -22.5 degrees, on Blue Monday"
     expect run_command("place rail cave a --route 'Blue Monday' --angle -22.5") == prints([rail])
     expect run_command("holds")
@@ -37,32 +25,33 @@ test "what's placed is listed" with scenarios {
 }
 
 test "a refusal says why, and leaves the file alone" with scenarios {
-  with_gym(() => {
-    before = read_file("holds.json")
-    expect run_command("place rail cave a --route blue") == refused("jug is in the way")
+  with_gym(setup, () => {
+    before = read_ledger()
+    expect run_command("place rail cave a --route blue") == refused(["jug is in the way"])
     expect run_command("place jug slab a --route blue")
-      == refused("jug is already on wall cave, at bolt b")
+      == refused(["jug is already on wall cave, at bolt b"])
     expect run_command("add-hold bow -5,-5 9,5 9,-5 -5,5")
-      == refused("the outline crosses or touches itself")
-    expect run_command("add-wall roof a=0,0 a=1,1") == refused("bolt a is listed twice")
-    expect run_command("add-wall slab c=0,0") == refused("there's already a wall named slab")
-    expect run_command("add-hold jug -5,-5 5,-5 0,5") == refused("there's already a hold named jug")
-    expect read_file("holds.json") == before
+      == refused(["the outline crosses or touches itself"])
+    expect run_command("add-wall roof a=0,0 a=1,1") == refused(["bolt a is listed twice"])
+    expect run_command("add-wall slab c=0,0") == refused(["there's already a wall named slab"])
+    expect run_command("add-hold jug -5,-5 5,-5 0,5")
+      == refused(["there's already a hold named jug"])
+    expect read_ledger() == before
   })
 }
 
 test "a refusal names all the holds in the way" with scenarios {
-  with_gym(() => {
+  with_gym(setup, () => {
     _ = run_command("place crimp cave a --route blue")
-    expect run_command("place rail cave a --route green") == refused("crimp, jug are in the way")
+    expect run_command("place rail cave a --route green") == refused(["crimp, jug are in the way"])
   })
 }
 
 // The rail's lower edge touches the jug's corner at twice the arctangent of 1/9, or 12.68 degrees.
 test "a fraction of a degree decides a turn, and is kept" with scenarios {
-  with_gym(() => {
+  with_gym(setup, () => {
     _ = run_command("place rail cave a --route blue --angle 90")
-    expect run_command("turn rail 12.66") == refused("jug is in the way")
+    expect run_command("turn rail 12.66") == refused(["jug is in the way"])
     rail = "rail: wall cave, bolt a, 12.7 degrees, on blue"
     expect run_command("turn rail 12.7") == prints([rail])
     expect run_command("holds").stdout.contains(rail)
@@ -71,13 +60,13 @@ test "a fraction of a degree decides a turn, and is kept" with scenarios {
 
 test "a move keeps the hold's angle unless it's given one, and a failed one keeps it all"
     with scenarios {
-  with_gym(() => {
+  with_gym(setup, () => {
     _ = run_command("place rail cave a --route blue --angle 90")
-    expect run_command("turn rail 0") == refused("jug is in the way")
+    expect run_command("turn rail 0") == refused(["jug is in the way"])
     expect run_command("turn rail -90") == prints(["rail: wall cave, bolt a, -90 degrees, on blue"])
     expect run_command("move rail slab a")
       == prints(["rail: wall slab, bolt a, -90 degrees, on blue"])
-    expect run_command("move rail cave c --angle 180") == refused("jug is in the way")
+    expect run_command("move rail cave c --angle 180") == refused(["jug is in the way"])
     expect run_command("holds").stdout.contains("rail: wall slab, bolt a, -90 degrees, on blue")
     expect run_command("move rail cave c --angle 0")
       == prints(["rail: wall cave, bolt c, 0 degrees, on blue"])
@@ -85,30 +74,30 @@ test "a move keeps the hold's angle unless it's given one, and a failed one keep
 }
 
 test "taking down a route says what became of each of its holds" with scenarios {
-  with_gym(() => {
+  with_gym(setup, () => {
     _ = run_command("place crimp cave a --route red")
     expect run_command("share jug blue")
       == prints(["jug: wall cave, bolt b, 0 degrees, on blue, red"])
     expect run_command("take-down red")
       == prints(["crimp: in storage", "jug: wall cave, bolt b, 0 degrees, on blue"])
-    expect run_command("take-down red") == refused("there's no route named red")
+    expect run_command("take-down red") == refused(["there's no route named red"])
   })
 }
 
 test "a hold is removed from one route, or from all of them" with scenarios {
-  with_gym(() => {
+  with_gym(setup, () => {
     for route in ["blue", "green"] { _ = run_command("share jug {route}") }
     expect run_command("remove jug --route red")
       == prints(["jug: wall cave, bolt b, 0 degrees, on blue, green"])
-    expect run_command("remove jug --route red") == refused("jug isn't on route red")
+    expect run_command("remove jug --route red") == refused(["jug isn't on route red"])
     expect run_command("remove jug") == prints(["jug: in storage, and no longer on blue, green"])
-    expect run_command("remove jug") == refused("jug isn't on a wall")
+    expect run_command("remove jug") == refused(["jug isn't on a wall"])
     expect run_command("routes") == CommandResult {}
   })
 }
 
 test "a hold that's placed for two routes stays up when one is taken down" with scenarios {
-  with_gym(() => {
+  with_gym(setup, () => {
     expect run_command("place crimp cave a --route blue --route green")
       == prints(["crimp: wall cave, bolt a, 0 degrees, on blue, green"])
     expect run_command("take-down green")
@@ -117,31 +106,33 @@ test "a hold that's placed for two routes stays up when one is taken down" with 
 }
 
 test "a hold is removed from each route that's named, or from none of them" with scenarios {
-  with_gym(() => {
-    expect run_command("remove jug --route red --route pink") == refused("jug isn't on route pink")
+  with_gym(setup, () => {
+    expect run_command("remove jug --route red --route pink")
+      == refused(["jug isn't on route pink"])
     for route in ["blue", "green"] { _ = run_command("share jug {route}") }
-    expect run_command("remove jug --route red --route pink") == refused("jug isn't on route pink")
+    expect run_command("remove jug --route red --route pink")
+      == refused(["jug isn't on route pink"])
     expect run_command("remove jug --route red --route green")
       == prints(["jug: wall cave, bolt b, 0 degrees, on blue"])
   })
 }
 
 test "a wall or a hold can be forgotten once it's out of use" with scenarios {
-  with_gym(() => {
-    expect run_command("forget-wall cave") == refused("wall cave still has holds on it")
-    expect run_command("forget-hold jug") == refused("jug is still on wall cave, at bolt b")
+  with_gym(setup, () => {
+    expect run_command("forget-wall cave") == refused(["wall cave still has holds on it"])
+    expect run_command("forget-hold jug") == refused(["jug is still on wall cave, at bolt b"])
     _ = run_command("remove jug")
     expect run_command("forget-wall cave") == prints(["forgot wall cave"])
     expect run_command("forget-hold jug") == prints(["forgot hold jug"])
-    expect run_command("forget-wall cave") == refused("there's no wall named cave")
-    expect run_command("forget-hold jug") == refused("there's no hold named jug")
+    expect run_command("forget-wall cave") == refused(["there's no wall named cave"])
+    expect run_command("forget-hold jug") == refused(["there's no hold named jug"])
     expect run_command("walls") == prints(["slab: a=0,0 b=-100,0.5"])
     expect run_command("holds") == prints(["crimp: in storage", "rail: in storage"])
   })
 }
 
 test "a malformed command line exits with 2" with scenarios {
-  with_gym(() => {
+  with_gym(setup, () => {
     for command in [
       "place rail slab a",
       "place rail slab a --route ''",
@@ -158,7 +149,7 @@ test "a malformed command line exits with 2" with scenarios {
 
 test "a new name can't begin or end with a space of any kind" with scenarios {
   name = each("\u{a0}", "red\u{a0}", "\u{3000}red")
-  with_gym(() => {
+  with_gym(setup, () => {
     for command in [
       "add-wall '{name}' a=0,0",
       "add-wall roof '{name}=0,0'",
@@ -172,35 +163,34 @@ test "a new name can't begin or end with a space of any kind" with scenarios {
 }
 
 test "a ledger that was saved with such a name can still be used" with scenarios {
-  with_gym(() => {
-    saved = read_file("holds.json") else panic("the gym was saved")
-    write_file("holds.json", saved.replace("\"red\"", "\"red\u{a0}\""))
+  with_gym(setup, () => {
+    edit_ledger("\"red\"", "\"red\u{a0}\"")
     expect run_command("take-down 'red\u{a0}'") == prints(["jug: in storage"])
   })
 }
 
 test "a hold can't be recorded twice under names that look the same" with scenarios {
-  with_gym(() => {
+  with_gym(setup, () => {
     expect run_command("add-hold 'jug\u{200b}' -5,-5 5,-5 0,5")
-      == refused(`jug\u{200b} looks just like jug, which is spelled differently`)
+      == refused([`jug\u{200b} looks just like jug, which is spelled differently`])
   })
 }
 
 test "an accent that's typed another way doesn't start a second route" with scenarios {
-  with_gym(() => {
+  with_gym(setup, () => {
     _ = run_command("share jug d\u{e9}vers")
     expect run_command("place crimp cave a --route de\u{301}vers")
-      == refused(`de\u{301}vers looks just like d\u{e9}vers, which is spelled differently`)
+      == refused([`de\u{301}vers looks just like d\u{e9}vers, which is spelled differently`])
   })
 }
 
 test "a new name has to show something" with scenarios {
   name = each("\u{200b}", "\u{feff} \u{ad}")
-  with_gym(() => { expect run_command("share jug '{name}'").exit_code == 2 })
+  with_gym(setup, () => { expect run_command("share jug '{name}'").exit_code == 2 })
 }
 
 test "--ledger names another file" with scenarios {
-  with_gym(() => {
+  with_gym(setup, () => {
     expect run_command("--ledger annex.json walls")
       == CommandResult { exit_code: 3, stderr: "holds: \"annex.json\": no such file or folder\n" }
     expect run_command("--ledger annex.json add-wall roof a=1,2")
@@ -223,11 +213,11 @@ const damaged_files = [
 
 test "a damaged ledger is reported, and never overwritten" with scenarios {
   damaged = each(damaged_files)
-  with_gym(() => {
-    write_file("holds.json", damaged)
+  with_gym(setup, () => {
+    write_ledger(damaged)
     outcome = run_command("add-wall roof a=0,0")
     expect outcome.exit_code == 3 and outcome.stderr.starts_with("holds: the ledger is damaged: ")
-    expect read_file("holds.json") == damaged
+    expect read_ledger() == damaged
   })
 }
 
@@ -246,23 +236,23 @@ test "two commands at once act as if one ran after the other" with scenarios {
   set_time_limit(120s)
   first = each(Concurrent.all)
   second = each(Concurrent.all)
-  with_gym(() => check_concurrent(first.arguments, second.arguments, reads: ["holds"]))
+  with_gym(setup, () => check_concurrent(first.arguments, second.arguments, reads: ["holds"]))
 }
 
 test "two first changes at once are both kept, though there's no file yet" with scenarios {
   second = each("add-wall slab a=0,0", "add-wall cave b=1,1")
-  scenarios.run(main, autostart: false, () => {
+  in_empty_folder(() => {
     check_concurrent("add-wall cave a=0,0", second, reads: ["walls"])
   })
 }
 
 test "whatever fails, the ledger is the old one or the new one" with scenarios {
   command = each("place rail slab a --route blue", "move jug slab a", "take-down red")
-  with_gym(() => check_all_or_nothing(command, reads: ["holds"]))
+  with_gym(setup, () => check_all_or_nothing(command, reads: ["holds"]))
 }
 
 test "whatever fails, the first change leaves a whole ledger or none" with scenarios {
-  scenarios.run(main, autostart: false, () => {
+  in_empty_folder(() => {
     check_all_or_nothing("add-wall cave a=0,0", reads: ["walls"])
   })
 }

@@ -1,15 +1,24 @@
 // Tries each way of giving out a name, with names that do and don't look like one that's in use.
 import server/scenarios { CommandResult, read_file, run_command, write_file }
+import ./harness {
+  edit_ledger, in_empty_folder, read_ledger, rejected, run_all, with_gym, with_ledger, write_ledger,
+}
 import ./holds/ledger { Ledger, Spot, Wall }
 import ./holds/footprint { Footprint }
 import ./holds/storage
 import ./holds/units { Position }
-import ./main
 
 // Each takes the first name, and then tries to give out the second beside it.
 type Use = wall | bolt | hold | placed_route | shared_route | two_routes
 
 const triangle = "-5,-5 5,-5 0,5"
+
+const setup: List<Text> = [
+  "add-wall cave a=0,0 b=100,0",
+  "add-hold jug -5,-5 5,-5 0,5",
+  "add-hold crimp -5,-5 5,-5 0,5",
+  "place jug cave a --route red",
+]
 
 fn Use.commands(self, first: Str, second: Str) -> List<Text> {
   match self {
@@ -22,22 +31,13 @@ fn Use.commands(self, first: Str, second: Str) -> List<Text> {
   }
 }
 
-fn with_gym(scene: fn()) {
-  scenarios.run(main.main, autostart: false, () => {
-    _ = run_command("add-wall cave a=0,0 b=100,0")
-    for hold in ["jug", "crimp"] { _ = run_command("add-hold {hold} {triangle}") }
-    expect run_command("place jug cave a --route red").exit_code == 0
-    scene()
-  })
-}
-
 fn expect_second_name(use: Use, first: Str, second: Str, is_accepted: Bool) {
   commands = use.commands(first, second)
-  with_gym(() => {
-    for command in commands[..commands.size - 1] { expect run_command(command).exit_code == 0 }
-    before = read_file("holds.json")
+  with_gym(setup, () => {
+    run_all(commands[..commands.size - 1])
+    before = read_ledger()
     expect run_command(commands[commands.size - 1]).exit_code == if is_accepted { 0 } else { 1 }
-    expect (read_file("holds.json") != before) == is_accepted
+    expect (read_ledger() != before) == is_accepted
   })
 }
 
@@ -89,24 +89,19 @@ test "a name that looks different is accepted, in any script" with scenarios {
 }
 
 test "a ledger that already has names that look the same can still be used" with scenarios {
-  with_gym(() => {
-    saved = read_file("holds.json") else panic("the gym was saved")
-    write_file("holds.json", saved.replace("\"red\"", "\"red\",\"red\u{200b}\""))
+  with_gym(setup, () => {
+    edit_ledger("\"red\"", "\"red\",\"red\u{200b}\"")
     expect run_command("place crimp cave b --route red --route 'red\u{200b}'").exit_code == 0
     expect run_command("take-down 'red\u{200b}'").exit_code == 0
     expect run_command("routes").stdout == "red: crimp, jug\n"
   })
 }
 
-fn rejected(reason: Str) -> CommandResult {
-  CommandResult { exit_code: 2, stderr: "holds: {reason} (see --help)\n" }
-}
-
 const several_bolts = "BOLTS: a name can't have =, so give each bolt as its own argument"
 
 test "several bolts in one argument are rejected" with scenarios {
   gap = each(" ", "\u{a0}", "\n")
-  with_gym(() => {
+  with_gym(setup, () => {
     expect run_command("add-wall roof 'A1=0,0{gap}A2=100,0{gap}A3=200,0'")
       == rejected(several_bolts)
     expect run_command("add-wall roof 'A1=0,0{gap}A2=100,0{gap}'") == rejected(several_bolts)
@@ -114,7 +109,7 @@ test "several bolts in one argument are rejected" with scenarios {
 }
 
 test "a bolt's position is blamed only if it's at fault" with scenarios {
-  with_gym(() => {
+  with_gym(setup, () => {
     expect run_command("add-wall roof A1=0,0 'A2\u{a0}=100,0'")
       == rejected("BOLTS: can't be invisible or have a space at either end")
     for bolt in ["A2", "A2=", "A2=100", "A2=100,0.001"] {
@@ -146,7 +141,7 @@ test "a bolt is listed as one bolt, and its name is otherwise judged as a wall's
     with scenarios {
   set_time_limit(120s)
   name = joined(pieces)
-  scenarios.run(main.main, autostart: false, () => {
+  in_empty_folder(() => {
     as_wall = run_command("--ledger other.json add-wall -- '{name}' a=0,0")
     as_bolt = run_command("add-wall -- roof a=0,0 '{name}=1,1'")
     if name.has('=') {
@@ -161,9 +156,8 @@ test "a bolt is listed as one bolt, and its name is otherwise judged as a wall's
 }
 
 test "a route that ends in a no-break space can be set and added to" with scenarios {
-  with_gym(() => {
-    saved = read_file("holds.json") else panic("the gym was saved")
-    write_file("holds.json", saved.replace("\"red\"", "\"red\u{a0}\""))
+  with_gym(setup, () => {
+    edit_ledger("\"red\"", "\"red\u{a0}\"")
     write_file("plan.tsv", "jug\tcave\ta\t0\n")
     for command in [
       "set 'red\u{a0}' plan.tsv",
@@ -186,7 +180,7 @@ fn save_gym_with(name: Name) {
   ledger.add_hold(name, footprint)
   ledger.add_hold("jug", footprint)
   ledger.place("jug", Spot { wall: name, bolt: "b" }, name)
-  write_file("holds.json", storage.encode(ledger))
+  write_ledger(storage.encode(ledger))
 }
 
 type NamePieces = Pieces where Name.of(joined(it)) is not none
@@ -194,7 +188,7 @@ type NamePieces = Pieces where Name.of(joined(it)) is not none
 test "every command can use any name that a ledger has" (pieces: NamePieces) with scenarios {
   set_time_limit(120s)
   name: Name = joined(pieces)
-  scenarios.run(main.main, autostart: false, () => {
+  in_empty_folder(() => {
     save_gym_with(name)
     spot = "'{name}' '{name}'"
     placed = CommandResult { stdout: "{name}: wall {name}, bolt {name}, 0 degrees, on {name}\n" }
@@ -221,7 +215,7 @@ test "every command can use any name that a ledger has" (pieces: NamePieces) wit
 
 test "a new route's bad name is reported before any refusal" with scenarios {
   reason = "can't be invisible or have a space at either end"
-  with_gym(() => {
+  with_gym(setup, () => {
     write_file("plan.tsv", "pinch\tcave\ta\t0\n")
     expect run_command("set 'red\u{a0}' plan.tsv") == rejected("ROUTE: {reason}")
     expect run_command("place jug cave a --route 'red\u{200b}' --route 'red\u{a0}'")
@@ -232,14 +226,14 @@ test "a new route's bad name is reported before any refusal" with scenarios {
 }
 
 test "a name that begins with a byte order mark is listed with it" with scenarios {
-  scenarios.run(main.main, autostart: false, () => {
+  in_empty_folder(() => {
     expect run_command("add-hold '\u{feff}jug' {triangle}").exit_code == 0
     expect run_command("holds").stdout == "\u{feff}jug: in storage\n"
   })
 }
 
 test "a new route or hold can't have a comma" with scenarios {
-  with_gym(() => {
+  with_gym(setup, () => {
     expect run_command("place crimp cave b --route 'red, blue'")
       == rejected("--route: can't have a comma")
     expect run_command("add-hold 'crimp, small' {triangle}") == rejected("HOLD: can't have a comma")
@@ -251,9 +245,9 @@ test "a new hold or route reads as one name in a list, and is otherwise judged a
 ) with scenarios {
   set_time_limit(120s)
   name = joined(pieces)
-  with_gym(() => {
+  with_gym(setup, () => {
     as_wall = run_command("add-wall -- '{name}' a=0,0")
-    before = read_file("holds.json") else panic("the gym was saved")
+    before = read_ledger() else panic("the gym was saved")
     write_file("plan.tsv", "crimp\tcave\tb\t0\n")
     for (label, command) in [
       ("HOLD", "add-hold -- '{name}' {triangle}"),
@@ -262,7 +256,7 @@ test "a new hold or route reads as one name in a list, and is otherwise judged a
       ("ROUTE", "share -- jug '{name}'"),
       ("ROUTE", "set -- '{name}' plan.tsv"),
     ] {
-      write_file("holds.json", before)
+      write_ledger(before)
       outcome = run_command(command)
       if name.has(',') {
         expect outcome == rejected("{label}: can't have a comma")
@@ -271,13 +265,13 @@ test "a new hold or route reads as one name in a list, and is otherwise judged a
         expect outcome.stderr == as_wall.stderr.replace("WALL", label)
       }
 
-      expect (read_file("holds.json") != before) == (outcome.exit_code == 0)
+      expect (read_ledger() != before) == (outcome.exit_code == 0)
     }
   })
 }
 
 test "a wall or a bolt may have a comma, and all but a bolt may have =" with scenarios {
-  with_gym(() => {
+  with_gym(setup, () => {
     expect run_command("add-wall 'a=b, c' 1,2=0,0").exit_code == 0
     expect run_command("add-hold size=S {triangle}").exit_code == 0
     expect run_command("place size=S 'a=b, c' 1,2 --route grade=6a").exit_code == 0
@@ -293,8 +287,7 @@ test "several names that couldn't be new are used together" with scenarios {
     + square
     + `,"placed":{"wall":"cave","bolt":"A1","angle":0,"routes":["green, gold","red\u00a0"]}}}}`
   crimp = "crimp, small: wall cave, bolt A2=B2, 0 degrees, on green, gold, red\u{a0}\n"
-  scenarios.run(main.main, autostart: false, () => {
-    write_file("holds.json", saved)
+  with_ledger(saved, () => {
     write_file("plan.tsv", "crimp, small\tcave\tA2=B2\t0\n")
     expect run_command("place 'crimp, small' cave A2=B2 --route 'red\u{a0}' --route 'green, gold'")
       == CommandResult { stdout: crimp }

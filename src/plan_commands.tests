@@ -1,13 +1,15 @@
 // Tries `plan` and `set` through the real main, on a simulated machine.
 import server/scenarios {
-  CommandResult, check_all_or_nothing, check_concurrent, read_file, run_command, write_file,
+  CommandResult, check_all_or_nothing, check_concurrent, run_command, write_file,
 }
-import ./main
+import ./harness {
+  edit_ledger, in_empty_folder, prints, read_ledger, refused, run_all, with_gym, write_ledger,
+}
 
 const square = "-10,-10 10,-10 10,10 -10,10"
 
 // The gym of the ticket's cases.
-const setup = [
+const setup: List<Text> = [
   "add-wall cave A1=0,0 A2=100,0 A3=200,0 B1=0,100 B2=100,100 B3=200,100",
   "add-hold 'big jug' -10,-10 10,-10 10,10 -10,10",
   "add-hold crimp -10,-10 10,-10 10,10 -10,10",
@@ -16,25 +18,8 @@ const setup = [
   "place pinch cave A2 --route blue",
 ]
 
-fn run_all(commands: [Str]) {
-  for command in commands { expect run_command(command).exit_code == 0 }
-}
-
-fn with_gym(scene: fn()) {
-  scenarios.run(main.main, autostart: false, () => {
-    run_all(setup)
-    scene()
-  })
-}
-
-fn prints(lines: [Str]) -> CommandResult { CommandResult { stdout: lines.join("\n") + "\n" } }
-
-fn refused(reasons: [Str]) -> CommandResult {
-  CommandResult { exit_code: 1, stderr: reasons.map(why => "holds: refused: {why}\n").join("") }
-}
-
 test "a plan is sorted by wall name, then lowest bolt, then leftmost" with scenarios {
-  with_gym(() => {
+  with_gym(setup, () => {
     run_all([
       "add-wall arch top=-5,900",
       "add-hold sloper {square}",
@@ -56,7 +41,7 @@ test "a plan is sorted by wall name, then lowest bolt, then leftmost" with scena
 }
 
 test "an unknown route has no plan" with scenarios {
-  with_gym(() => {
+  with_gym(setup, () => {
     expect run_command("plan red") == refused(["there's no route named red"])
   })
 }
@@ -64,19 +49,17 @@ test "an unknown route has no plan" with scenarios {
 // Runs `set` with and without --try, which have to say the same. Only a success may be saved.
 fn set(route: Str, plan: Str, options: Str = "") -> CommandResult {
   write_file("plan.tsv", plan)
-  before = read_file("holds.json")
+  before = read_ledger()
   tried = run_command("set '{route}' plan.tsv {options} --try")
-  expect read_file("holds.json") == before
+  expect read_ledger() == before
   expect run_command("set '{route}' plan.tsv {options}") == tried
-  if tried.exit_code != 0 {
-    expect read_file("holds.json") == before and tried.stdout == ""
-  }
+  if tried.exit_code != 0 { expect read_ledger() == before and tried.stdout == "" }
 
   tried
 }
 
 test "a route is set, printed, and set again with two holds swapped" with scenarios {
-  with_gym(() => {
+  with_gym(setup, () => {
     expect set(
       "red",
       "crimp\tcave\tB1\t22.5\r\n\r\nbig jug\tcave\tA3\t0\r\npinch\tcave\tA2\t360\r\n",
@@ -102,7 +85,7 @@ test "a route is set, printed, and set again with two holds swapped" with scenar
 }
 
 test "every failed line is reported, and the route keeps its old holds" with scenarios {
-  with_gym(() => {
+  with_gym(setup, () => {
     run_all(["share pinch green", "place crimp cave B3 --route red"])
     expect set(
       "red",
@@ -118,7 +101,7 @@ test "every failed line is reported, and the route keeps its old holds" with sce
 }
 
 test "a line's unknown wall or bolt is reported before its hold being in use" with scenarios {
-  with_gym(() => {
+  with_gym(setup, () => {
     run_all(["remove pinch", "place pinch cave A2 --angle 90 --route green --route blue"])
     expect set("red", "pinch\tcave\tZ9\t0\n") == refused(["line 1: wall cave has no bolt named Z9"])
     expect set("red", "pinch\troof\tA2\t0\n") == refused(["line 1: there's no wall named roof"])
@@ -130,16 +113,15 @@ test "a line's unknown wall or bolt is reported before its hold being in use" wi
 // The command saves a hold's routes in order, so only an edited ledger has them out of order.
 test "the routes that a hold is in use on are sorted, however the ledger lists them"
     with scenarios {
-  with_gym(() => {
-    saved = read_file("holds.json") else panic("the gym was saved")
-    write_file("holds.json", saved.replace(`["blue"]`, `["green","blue"]`))
+  with_gym(setup, () => {
+    edit_ledger(`["blue"]`, `["green","blue"]`)
     expect set("red", "pinch\tcave\tA3\t0\n")
       == refused(["line 1: pinch is in use on blue, green, at wall cave, bolt A2, 0 degrees"])
   })
 }
 
 test "a hold that's turned to fit says what it asked for" with scenarios {
-  with_gym(() => {
+  with_gym(setup, () => {
     plan = "rail\tcave\tA1\t0\n"
     expect set("red", plan, "--swing 14.99") == refused(["line 1: pinch is in the way"])
     expect set("red", plan, "--within 100 --swing 30")
@@ -151,7 +133,7 @@ test "a hold that's turned to fit says what it asked for" with scenarios {
 }
 
 test "a hold goes to the nearest bolt that's left, unless it's exact" with scenarios {
-  with_gym(() => {
+  with_gym(setup, () => {
     blocked = "crimp\tcave\tB1\t0\n\nbig jug\tcave\tA2\t0\texact\npinch\tcave\tA3\t0\n"
     expect set("red", blocked, "--within 100") == refused([
       "line 3: pinch is in the way",
@@ -168,7 +150,7 @@ test "a hold goes to the nearest bolt that's left, unless it's exact" with scena
 }
 
 test "a bad option exits with 2" with scenarios {
-  with_gym(() => {
+  with_gym(setup, () => {
     for option in [
       "--within -0.01",
       "--within 0.001",
@@ -183,7 +165,7 @@ test "a bad option exits with 2" with scenarios {
 }
 
 test "a plan that's malformed, empty or unreadable exits with 2" with scenarios {
-  with_gym(() => {
+  with_gym(setup, () => {
     expect set("red", "crimp\tcave\tB1\t0\nbig jug\tcave\tA1\t0.125\n") == CommandResult {
       exit_code: 2,
       stderr: "holds: line 2: the angle must be a number with at most 2 decimal places\n",
@@ -197,7 +179,7 @@ test "a plan that's malformed, empty or unreadable exits with 2" with scenarios 
 }
 
 test "a plan that was saved from a spreadsheet is set" with scenarios {
-  with_gym(() => {
+  with_gym(setup, () => {
     sheet = "crimp\tcave\tA3\t15\texact\t\r\n\t\t\t\t\t\r\nbig jug\tcave\tA2\t0\t\t\r\n"
     expect set("red", sheet, "--within 100") == prints([
       "crimp: wall cave, bolt A3, 15 degrees, on red",
@@ -213,7 +195,7 @@ test "a plan that was saved from a spreadsheet is set" with scenarios {
 
 test "a route's name is checked as it is for place" with scenarios {
   plan = "crimp\tcave\tB1\t0"
-  with_gym(() => {
+  with_gym(setup, () => {
     expect set("blue\u{200b}", plan)
       == refused([`blue\u{200b} looks just like blue, which is spelled differently`])
     for name in ["", "\u{200b}", "red\u{a0}"] { expect set(name, plan).exit_code == 2 }
@@ -222,15 +204,15 @@ test "a route's name is checked as it is for place" with scenarios {
 
 test "a trial says the same of a missing or damaged ledger" with scenarios {
   plan = "crimp\tcave\tB1\t0"
-  scenarios.run(main.main, autostart: false, () => {
+  in_empty_folder(() => {
     expect set("red", plan) == refused(["line 1: there's no hold named crimp"])
-    write_file("holds.json", "not a ledger")
+    write_ledger("not a ledger")
     expect set("red", plan).exit_code == 3
   })
 }
 
 test "setting a route from its printed plan leaves the file as it was" with scenarios {
-  with_gym(() => {
+  with_gym(setup, () => {
     run_all([
       "add-hold '\u{feff}sloper' {square}",
       "place '\u{feff}sloper' cave A1 --route red --angle -400.25",
@@ -238,16 +220,16 @@ test "setting a route from its printed plan leaves the file as it was" with scen
       "share pinch red",
     ])
 
-    before = read_file("holds.json")
+    before = read_ledger()
     expect set("red", run_command("plan red").stdout).exit_code == 0
-    expect read_file("holds.json") == before
+    expect read_ledger() == before
   })
 }
 
 test "a plan and another command at once act as if one ran after the other" with scenarios {
   set_time_limit(120s)
   other = each("set green green.tsv", "take-down blue", "move pinch cave B1", "plan red")
-  with_gym(() => {
+  with_gym(setup, () => {
     write_file("red.tsv", "crimp\tcave\tB1\t0\npinch\tcave\tA2\t0")
     write_file("green.tsv", "big jug\tcave\tA1\t0\nrail\tcave\tB1\t0")
     check_concurrent("set red red.tsv", other, reads: ["holds"])
@@ -255,7 +237,7 @@ test "a plan and another command at once act as if one ran after the other" with
 }
 
 test "whatever fails, a plan is set whole or not at all" with scenarios {
-  with_gym(() => {
+  with_gym(setup, () => {
     write_file("plan.tsv", "crimp\tcave\tA2\t0\nrail\tcave\tB1\t0")
     check_all_or_nothing("set blue plan.tsv", reads: ["holds"])
   })

@@ -1,7 +1,7 @@
 // Runs random changes to routes through the real command, and compares what it lists with a plain
 // model. The library's claims can't see a command that drops an argument or makes the wrong call.
 import server/scenarios { CommandResult, run_command }
-import ./main
+import ./harness { in_empty_folder }
 
 // Each hold has a bolt of the same name, so none is ever in the way. Both lists are in order.
 type Hold = crimp | jug
@@ -69,7 +69,7 @@ test "each route has just the holds that the commands gave it" (
   later: [Step; 6],
 ) with scenarios {
   set_time_limit(120s)
-  scenarios.run(main.main, autostart: false, () => {
+  in_empty_folder(() => {
     _ = run_command("add-wall cave crimp=0,0 jug=100,0")
     for hold in Hold.all { _ = run_command("add-hold {hold.name} -5,-5 5,-5 0,5") }
 
