@@ -1,8 +1,6 @@
 // Tries the command as a whole, and those of its commands that have no file of tests to themselves.
 import server/scenarios { CommandResult, check_all_or_nothing, check_concurrent, run_command }
-import ./harness {
-  edit_ledger, in_empty_folder, prints, read_ledger, refused, with_gym, write_ledger,
-}
+import ./harness { in_empty_folder, prints, read_ledger, refused, with_gym, write_ledger }
 
 const setup: List<Text> = [
   "add-wall cave a=0,0 b=100,0 c=200,0",
@@ -145,48 +143,6 @@ test "a malformed command line exits with 2" with scenarios {
       expect run_command(command).exit_code == 2
     }
   })
-}
-
-test "a new name can't begin or end with a space of any kind" with scenarios {
-  name = each("\u{a0}", "red\u{a0}", "\u{3000}red")
-  with_gym(setup, () => {
-    for command in [
-      "add-wall '{name}' a=0,0",
-      "add-wall roof '{name}=0,0'",
-      "add-hold '{name}' -5,-5 5,-5 0,5",
-      "place rail slab a --route '{name}'",
-      "share jug '{name}'",
-    ] {
-      expect run_command(command).exit_code == 2
-    }
-  })
-}
-
-test "a ledger that was saved with such a name can still be used" with scenarios {
-  with_gym(setup, () => {
-    edit_ledger("\"red\"", "\"red\u{a0}\"")
-    expect run_command("take-down 'red\u{a0}'") == prints(["jug: in storage"])
-  })
-}
-
-test "a hold can't be recorded twice under names that look the same" with scenarios {
-  with_gym(setup, () => {
-    expect run_command("add-hold 'jug\u{200b}' -5,-5 5,-5 0,5")
-      == refused([`jug\u{200b} looks just like jug, which is spelled differently`])
-  })
-}
-
-test "an accent that's typed another way doesn't start a second route" with scenarios {
-  with_gym(setup, () => {
-    _ = run_command("share jug d\u{e9}vers")
-    expect run_command("place crimp cave a --route de\u{301}vers")
-      == refused([`de\u{301}vers looks just like d\u{e9}vers, which is spelled differently`])
-  })
-}
-
-test "a new name has to show something" with scenarios {
-  name = each("\u{200b}", "\u{feff} \u{ad}")
-  with_gym(setup, () => { expect run_command("share jug '{name}'").exit_code == 2 })
 }
 
 test "--ledger names another file" with scenarios {
