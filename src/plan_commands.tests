@@ -8,7 +8,7 @@ import ./harness {
 
 const square = "-10,-10 10,-10 10,10 -10,10"
 
-// The gym of the ticket's cases.
+// Two rows of three bolts, 100 mm apart. Only the pinch is up, in the middle of the lower row.
 const setup: List<Text> = [
   "add-wall cave A1=0,0 A2=100,0 A3=200,0 B1=0,100 B2=100,100 B3=200,100",
   "add-hold 'big jug' -10,-10 10,-10 10,10 -10,10",

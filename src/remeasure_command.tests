@@ -9,7 +9,7 @@ const long = "-10,-10 120,-10 120,10 -10,10"
 const tangled = "-10,-10 30,10 30,-10 -10,10"
 const pinch_line = "pinch: wall cave, bolt A2, 90 degrees, on blue, green"
 
-// The ledger of the ticket's cases.
+// Two rows of three bolts, 100 mm apart. Only the pinch is up, turned to point at bolt B2.
 const saved_gym = `{"walls":{"cave":{"A1":"0,0","A2":"100,0","A3":"200,0",`
   + `"B1":"0,100","B2":"100,100","B3":"200,100"}},"holds":{`
   + `"crimp":{"outline":["-10,-10","10,-10","10,10","-10,10"]},`

@@ -108,7 +108,8 @@ fn Model.drop_uses(edit self, is_dropped: fn(Route, Hold) -> Bool) -> Outcome {
   :done
 }
 
-// The ticket's four steps. Tiles can't turn by 5 degrees, so room.tests has the model of a swing.
+// The route gives up its holds, and shares those that are still up. Holds that fit go up next, and
+// then blocked ones look for room. Tiles can't turn by 5 degrees, so room.tests models a swing.
 fn Model.set(edit self, route: Route, lines: [Line], within: Tiles) -> Outcome {
   var draft = copy self
   _ = draft.drop_uses((user, _) => user == route)

@@ -73,7 +73,7 @@ test "the largest distance and angles don't overflow" {
     == roof("0,0", largest - 15)
 }
 
-// The ticket's words: it lists every allowed spot in order, and tries to place the rail at each.
+// A plain model of the search: it lists every allowed spot, best first, and tries the rail at each.
 fn plain_rail_spot(take ledger: Ledger, asked: Spot, leeway: Leeway) -> Spot? {
   bolts = copy ledger.walls["roof"].bolts
   var choices = List<(Int, Int, Int, Bool, Spot)>()
