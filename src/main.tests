@@ -1,6 +1,8 @@
 // Tries the command as a whole, and those of its commands that have no file of tests to themselves.
 import server/scenarios { CommandResult, check_all_or_nothing, check_concurrent, run_command }
-import ./harness { in_empty_folder, prints, read_ledger, refused, with_gym, write_ledger }
+import ./harness {
+  edit_ledger, in_empty_folder, prints, read_ledger, refused, with_gym, with_ledger, write_ledger,
+}
 
 const setup: List<Text> = [
   "add-wall cave a=0,0 b=100,0 c=200,0",
@@ -152,6 +154,41 @@ test "--ledger names another file" with scenarios {
     expect run_command("--ledger annex.json add-wall roof a=1,2")
       == prints(["added wall roof, with 1 bolt"])
     expect run_command("--ledger annex.json walls") == prints(["roof: a=1,2"])
+  })
+}
+
+// The moon is up, and curves around bolt A2. Nothing in the file is in order.
+const handwritten_gym = `{"walls":{"slab":{"S1":"-0.50,20.25"},"cave":{"A2":"100,0","A1":"0,0"}},`
+  + `"holds":{"moon":{"outline":["150,80","60,100","-10,50","-20,0","-10,-50","60,-100",`
+  + `"150,-80","70,-60","30,0","70,60"],`
+  + `"placed":{"wall":"cave","bolt":"A1","angle":0,"routes":["red"]}},`
+  + `"jug":{"outline":["-10,-10","10,-10","10,10","-10,10"]}}}`
+
+test "a ledger that was written by hand is changed and listed" with scenarios {
+  with_ledger(handwritten_gym, () => {
+    expect run_command("place jug cave A2 --route red --route blue --angle 15")
+      == prints(["jug: wall cave, bolt A2, 15 degrees, on blue, red"])
+    expect run_command("turn moon 45") == refused(["jug is in the way"])
+    expect run_command("move jug slab S1")
+      == prints(["jug: wall slab, bolt S1, 15 degrees, on blue, red"])
+    expect run_command("remove jug --route blue --route pink")
+      == refused(["jug isn't on route pink"])
+    expect run_command("share jug 'blue\u{200b}'")
+      == refused([`blue\u{200b} looks just like blue, which is spelled differently`])
+    expect run_command("take-down red")
+      == prints(["jug: wall slab, bolt S1, 15 degrees, on blue", "moon: in storage"])
+    expect run_command("walls") == prints(["cave: A2=100,0 A1=0,0", "slab: S1=-0.5,20.25"])
+  })
+}
+
+test "a ledger that was edited to make two holds overlap is damaged" with scenarios {
+  with_ledger(handwritten_gym, () => {
+    expect run_command("place jug cave A2 --route blue --angle 15").exit_code == 0
+    edit_ledger(`"angle":0.00`, `"angle":45`)
+    expect run_command("forget-wall slab") == CommandResult {
+      exit_code: 3,
+      stderr: "holds: the ledger is damaged: hold jug: moon is in the way\n",
+    }
   })
 }
 

@@ -60,6 +60,28 @@ test "a new name has to show something" with scenarios {
   with_gym(setup, () => { expect run_command("share jug '{name}'").exit_code == 2 })
 }
 
+test "a name that no ledger could have gets the same reason wherever it's given" with scenarios {
+  reason = "can't be empty, have a space at either end or have control characters"
+  with_gym(setup, () => {
+    expect run_command("add-wall 'roof ' a=0,0") == rejected("WALL: {reason}")
+    expect run_command("add-wall roof 'a =0,0'") == rejected("BOLTS: {reason}")
+    expect run_command("share jug 'red '") == rejected("ROUTE: {reason}")
+    write_file("plan.tsv", "jug \tcave\ta\t0\n")
+    expect run_command("set red plan.tsv").stderr == "holds: line 1: a name {reason}\n"
+  })
+}
+
+test "of all bad names, only a route's and a look-alike wait for the ledger to be read"
+    with scenarios {
+  with_ledger("not a ledger", () => {
+    expect run_command("add-wall 'roof\u{a0}' a=0,0").exit_code == 2
+    expect run_command("add-wall roof 'a\u{a0}=0,0'").exit_code == 2
+    expect run_command("add-hold 'jug\u{a0}' {triangle}").exit_code == 2
+    expect run_command("share jug 'red\u{a0}'").exit_code == 3
+    expect run_command("add-wall roof a=0,0 'a\u{200b}=1,1'").exit_code == 3
+  })
+}
+
 test "a new route's bad name is reported before any refusal" with scenarios {
   reason = "can't be invisible or have a space at either end"
   with_gym(setup, () => {
