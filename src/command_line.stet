@@ -2,6 +2,7 @@
 import cli
 import ./holds/ledger { Distance, Name, Swing }
 import ./holds/units { Degrees, Position }
+import ./names
 
 // Tracks the climbing holds on a gym's walls. Positions are X,Y in millimeters, and angles are in
 // degrees, counterclockwise. Both can have two decimal places.
@@ -62,3 +63,16 @@ pub SetRoute is cli.Cli {
 
 pub type Routes = List<Name> where it.size > 0
 pub type Bolts = List<Text> where it.size > 0
+
+// Reads one of `add-wall`'s BOLTS, such as A1=0,100.
+pub fn read_bolt(argument: Str) -> (Name, Position) fails cli.Error {
+  (name, some(position)) = argument.cut_last('=') else fail malformed_bolt()
+  (names.read_new(:bolt, name), Position.read(position) else fail malformed_bolt())
+}
+
+fn malformed_bolt() -> cli.Error {
+  cli.invalid(
+    "holds",
+    "BOLTS must be NAME=X,Y, in millimeters up to 1000000, with at most 2 decimal places",
+  )
+}
