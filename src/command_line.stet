@@ -67,7 +67,7 @@ pub type Bolts = List<Text> where it.size > 0
 // Reads one of `add-wall`'s BOLTS, such as A1=0,100.
 pub fn read_bolt(argument: Str) -> (Name, Position) fails cli.Error {
   (name, some(position)) = argument.cut_last('=') else fail malformed_bolt()
-  (names.read_new(:bolt, name), Position.read(position) else fail malformed_bolt())
+  (names.read_new(:bolt, "BOLTS", name), Position.read(position) else fail malformed_bolt())
 }
 
 fn malformed_bolt() -> cli.Error {

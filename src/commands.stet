@@ -34,7 +34,7 @@ pub fn run(command: Command, path: Path) -> Text {
 }
 
 fn add_wall(path: Path, name: Name, arguments: [Text]) -> Text {
-  wall = names.read_new(:wall, name)
+  wall = names.read_new(:wall, "WALL", name)
   bolts = arguments.map(argument => command_line.read_bolt(argument))
   change(path, (edit ledger) => {
     names.check_look_alikes([wall], ledger.walls.keys())
@@ -45,7 +45,7 @@ fn add_wall(path: Path, name: Name, arguments: [Text]) -> Text {
 }
 
 fn add_hold(path: Path, name: Name, corners: List<Position>) -> Text {
-  hold = names.read_new(:hold, name)
+  hold = names.read_new(:hold, "HOLD", name)
   change(path, (edit ledger) => {
     names.check_look_alikes([hold], ledger.footprints.keys())
     ledger.add_hold(hold, Footprint(corners))
@@ -62,11 +62,19 @@ fn remeasure(path: Path, hold: Name, corners: List<Position>) -> Text {
 
 fn place(path: Path, hold: Name, wall: Name, bolt: Name, options: Place) -> Text {
   change(path, (edit ledger) => {
-    names.check_routes(:route_option, options.routes, ledger.routes().keys())
+    check_new_routes(ledger, "--route", options.routes)
     ledger.place(hold, Spot { wall, bolt, angle: options.angle }, options.routes[0])
     for route in options.routes[1..] { ledger.share(hold, route) }
     report.hold(ledger, hold)
   })
+}
+
+// A command may name a new route or an old one, and only the ledger can say which names are new.
+fn check_new_routes(ledger: Ledger, label: Literal, routes: [Name]) {
+  in_use = ledger.routes().keys()
+  unknown = routes.filter(route => not in_use.has(route))
+  new_routes = unknown.map(route => names.read_new(:route, label, route))
+  names.check_look_alikes(new_routes, in_use)
 }
 
 fn turn(path: Path, hold: Name, angle: Degrees) -> Text {
@@ -86,7 +94,7 @@ fn move(path: Path, hold: Name, wall: Name, bolt: Name, options: Move) -> Text {
 
 fn share(path: Path, hold: Name, route: Name) -> Text {
   change(path, (edit ledger) => {
-    names.check_routes(:route, [route], ledger.routes().keys())
+    check_new_routes(ledger, "ROUTE", [route])
     ledger.share(hold, route)
     report.hold(ledger, hold)
   })
@@ -131,7 +139,7 @@ fn set(path: Path, route: Name, plan: [Request], options: SetRoute) -> Text {
 }
 
 fn apply_plan(edit ledger: Ledger, route: Name, plan: [Request], leeway: Leeway) -> Text {
-  names.check_routes(:route, [route], ledger.routes().keys())
+  check_new_routes(ledger, "ROUTE", [route])
   old_holds = ledger.holds_on(route)
   ledger.set_route(route, plan, leeway)
   left = old_holds.filter(hold => not ledger.is_on(hold, route))

@@ -1,50 +1,42 @@
 // Keeps the command from giving out a name that a reader would take for another, or for several.
 // The library compares names exactly, and doesn't ask this of them, so that any saved ledger can
 // still be read.
+//
+// Every new name is judged in the same two steps. `read_new` judges it alone, and needs no ledger.
+// What that returns goes to `check_look_alikes`, with the names that are in use.
 import cli
 import unicode
 import ./holds/ledger { Name }
 
-// Where on the command line a new name is given, and what `--help` calls it.
-pub table Argument | label: Literal {
-  wall             | "WALL"
-  bolt             | "BOLTS"
-  hold             | "HOLD"
-  route            | "ROUTE"
-  route_option     | "--route"
+pub type Kind = wall | bolt | hold | route
+
+// A character that would make one name read as several in a listing, and how to reject it.
+data Separator { mark: Str, reason: Literal }
+
+const one_bolt_each = "a name can't have =, so give each bolt as its own argument"
+
+table separator_of(kind: Kind) -> Separator? {
+  :wall           => none
+  :bolt           => Separator { mark: "=", reason: one_bolt_each }
+  :hold or :route => Separator { mark: ",", reason: "can't have a comma" }
 }
 
-fn Argument.error(self, reason: Literal) -> cli.Error { cli.invalid("holds", "{@label}: {reason}") }
-
-// Fails unless the command may give out that name.
-pub fn read_new(argument: Argument, text: Str) -> Name fails cli.Error {
-  if argument is :bolt and text.has('=') {
-    fail argument.error("a name can't have =, so give each bolt as its own argument")
+// Fails unless the command may give out that name. The label is what `--help` calls its argument.
+pub fn read_new(kind: Kind, label: Literal, text: Str) -> Name fails cli.Error {
+  if separator_of(kind) is some(separator) and text.contains(separator.mark) {
+    fail bad_name(label, separator.reason)
   }
 
-  if argument is :hold | :route | :route_option and text.has(',') {
-    fail argument.error("can't have a comma")
-  }
-
-  name = Name.of(text) else fail argument.error(
-    "can't be empty, have a space at either end or have control characters"
-  )
-
+  name = Name.of(text) else fail bad_name(label, ledger.name_rule)
   if unicode.trim(name) != name or appearance(name).is_empty() {
-    fail argument.error("can't be invisible or have a space at either end")
+    fail bad_name(label, "can't be invisible or have a space at either end")
   }
 
   name
 }
 
-// A command may name a new route or an old one, and only a new one's name is judged.
-pub fn check_routes(argument: Argument, routes: [Name], in_use: [Name])
-    fails cli.Error | LookAlike {
-  for route in routes {
-    if not in_use.has(route) { _ = read_new(argument, route) }
-  }
-
-  check_look_alikes(routes, in_use)
+fn bad_name(label: Literal, reason: Literal) -> cli.Error {
+  cli.invalid("holds", "{label}: {reason}")
 }
 
 pub data LookAlike { name: Name, other: Name }

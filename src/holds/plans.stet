@@ -1,7 +1,7 @@
 // A route's plan, which says where each of its holds goes, and the text that it's written as.
 pub module
 
-import ./ledger { Ledger, Name, Spot }
+import ./ledger { Ledger, Name, Spot, name_rule }
 import ./refusal { Refusal }
 import ./units { Degrees }
 
@@ -14,7 +14,7 @@ pub type BadPlan = no_holds | malformed(line: Int, Flaw)
 pub table Flaw | message: Str {
   not_utf8     | "it isn't UTF-8"
   fields       | "it needs a hold, a wall, a bolt and an angle, separated by tabs"
-  bad_name     | "a name can't be empty, have a space at either end or have control characters"
+  bad_name     | "a name {name_rule}"
   bad_angle    | "the angle must be a number with at most 2 decimal places"
   bad_ending   | "only the word exact may follow the angle"
 }
