@@ -30,7 +30,7 @@ pub fn Ledger.add_hold(edit self, name: Name, take footprint: Footprint) fails R
   claim fails == (old @footprints).has(name)
   claim if fails { identical(self, old self) }
   claim if succeeds { @footprints.get(name) == footprint }
-  claim @differs_only_in_footprint(name, old self)
+  claim @differs_only_in_hold_record(name, old self)
 
   if @footprints.has(name) { fail :hold_exists(name) }
   @footprints[name] = footprint
@@ -41,7 +41,7 @@ pub fn Ledger.remeasure(edit self, hold: Name, take footprint: Footprint) fails 
   claim succeeds == ((old @footprints).has(hold) and (old self).has_room_for(hold, footprint))
   claim if fails { identical(self, old self) }
   claim if succeeds { @footprints.get(hold) == footprint }
-  claim @differs_only_in_shape(hold, old self)
+  claim @differs_only_by_remeasuring(hold, old self)
   claim if (old @footprints).get(hold) == footprint { succeeds and self == old self }
   claim if fails Refusal(refusal) {
     match refusal {
@@ -74,7 +74,7 @@ pub fn Ledger.remeasure(edit self, hold: Name, take footprint: Footprint) fails 
 pub fn Ledger.forget_hold(edit self, name: Name) fails Refusal {
   claim succeeds == ((old @footprints).has(name) and not (old @placements).has(name))
   claim if fails { identical(self, old self) } else { not @footprints.has(name) }
-  claim @differs_only_in_footprint(name, old self)
+  claim @differs_only_in_hold_record(name, old self)
   claim if fails Refusal(refusal) {
     if @placements.get(name) is some(placed) {
       refusal == :still_placed(name, placed.spot.wall, placed.spot.bolt)

@@ -10,12 +10,12 @@ pub fn Ledger.place(edit self, hold: Name, spot: Spot, route: Name) fails Refusa
     every name: Name { @placements[hold].routes.has(name) == (name == route) }
   }
 
-  claim @differs_only_in(hold, old self)
+  claim @differs_only_in_placement(hold, old self)
   claim if fails Refusal(refusal) {
     if @placements.get(hold) is some(placed) {
       refusal == :already_placed(hold, placed.spot.wall, placed.spot.bolt)
     } else {
-      @is_explained_by(refusal, hold, spot)
+      @is_reason_against_spot(refusal, hold, spot)
     }
   }
 
@@ -23,7 +23,7 @@ pub fn Ledger.place(edit self, hold: Name, spot: Spot, route: Name) fails Refusa
     fail :already_placed(hold, placed.spot.wall, placed.spot.bolt)
   }
 
-  outline = @clear_outline(hold, spot)
+  outline = @outline_if_fits(hold, spot)
   var routes = Set<Name>()
   routes.add(route)
   @placements[hold] = Placement { spot, routes, outline }
@@ -35,11 +35,11 @@ pub fn Ledger.move(edit self, hold: Name, spot: Spot) fails Refusal {
   claim if fails { identical(self, old self) }
   claim if succeeds { @is_moved(hold, spot, old self) }
   claim if fails Refusal(refusal) and @placements.has(hold) {
-    @is_explained_by(refusal, hold, spot)
+    @is_reason_against_spot(refusal, hold, spot)
   }
 
   routes = copy @placement(hold).routes
-  outline = @clear_outline(hold, spot)
+  outline = @outline_if_fits(hold, spot)
 
   // The others were only checked against this outline, and not the other way around.
   prove every _, placed in @placements {
@@ -62,7 +62,7 @@ pub fn Ledger.turn(edit self, hold: Name, angle: Degrees) fails Refusal {
 
   claim if fails { identical(self, old self) }
   claim if fails Refusal(refusal) and @placements.get(hold) is some(placed) {
-    @is_explained_by(refusal, hold, Spot { ..placed.spot, angle })
+    @is_reason_against_spot(refusal, hold, Spot { ..placed.spot, angle })
   }
 
   @move(hold, Spot { ..@placement(hold).spot, angle })
@@ -72,20 +72,20 @@ pub fn Ledger.turn(edit self, hold: Name, angle: Degrees) fails Refusal {
 pub fn Ledger.remove(edit self, hold: Name) fails Refusal {
   claim succeeds == (old @placements).has(hold)
   claim if fails { identical(self, old self) }
-  claim not @placements.has(hold) and @differs_only_in(hold, old self)
+  claim not @placements.has(hold) and @differs_only_in_placement(hold, old self)
 
   _ = @placement(hold)
   @placements.swap_remove(hold)
 }
 
 // Returns what the hold would cover at that spot, or fails if it can't go there.
-fn Ledger.clear_outline(self, hold: Name, spot: Spot) -> Outline fails Refusal {
+fn Ledger.outline_if_fits(self, hold: Name, spot: Spot) -> Outline fails Refusal {
   claim succeeds == @fits(hold, spot)
   claim if succeeds {
     result == @footprints[hold].outline_at(@walls[spot.wall].bolts[spot.bolt], spot.angle)
   }
 
-  claim if fails Refusal(refusal) { @is_explained_by(refusal, hold, spot) }
+  claim if fails Refusal(refusal) { @is_reason_against_spot(refusal, hold, spot) }
 
   @check_known(hold, spot)
   outline = @footprints[hold].outline_at(@walls[spot.wall].bolts[spot.bolt], spot.angle)
@@ -95,7 +95,7 @@ fn Ledger.clear_outline(self, hold: Name, spot: Spot) -> Outline fails Refusal {
 
 fn Ledger.check_known(self, hold: Name, spot: Spot) fails Refusal {
   claim succeeds == @knows(hold, spot)
-  claim if fails Refusal(refusal) { @is_explained_by(refusal, hold, spot) }
+  claim if fails Refusal(refusal) { @is_reason_against_spot(refusal, hold, spot) }
 
   if not @footprints.has(hold) { fail :unknown_hold(hold) }
   wall = @walls.get(spot.wall) else fail :unknown_wall(spot.wall)

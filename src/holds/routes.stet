@@ -5,7 +5,7 @@ part of ledger
 pub fn Ledger.share(edit self, hold: Name, route: Name) fails Refusal {
   claim succeeds == (old @placements).has(hold)
   claim if fails { identical(self, old self) }
-  claim @differs_only_in(hold, old self) and @has_moved_nothing(old self)
+  claim @differs_only_in_placement(hold, old self) and @has_moved_nothing(old self)
   claim if succeeds {
     every name: Name {
       @is_on(hold, name) == (name == route or (old self).is_on(hold, name))
@@ -20,7 +20,7 @@ pub fn Ledger.share(edit self, hold: Name, route: Name) fails Refusal {
 pub fn Ledger.release(edit self, hold: Name, route: Name) fails Refusal {
   claim succeeds == (old self).is_on(hold, route)
   claim if fails { identical(self, old self) }
-  claim @differs_only_in(hold, old self) and @has_moved_nothing(old self)
+  claim @differs_only_in_placement(hold, old self) and @has_moved_nothing(old self)
   claim every name: Name {
     @is_on(hold, name) == (name != route and (old self).is_on(hold, name))
   }

@@ -41,7 +41,7 @@ pub fn Ledger.set_route(edit self, route: Name, plan: [Request], leeway: Leeway 
 fn Ledger.put_all_as_asked(edit self, route: Name, plan: [Request]) -> List<Refusal?> {
   claim @only_adds(route, plan, old self)
   claim result.size == plan.size
-    and every i in 0..plan.size { @explains(route, plan, i, result[i]) }
+    and every i in 0..plan.size { @is_outcome_of_line(route, plan, i, result[i]) }
   claim every hold, now in @placements {
     (old @placements).has(hold)
       or any request in plan { request.hold == hold and request.spot == now.spot }
@@ -50,7 +50,8 @@ fn Ledger.put_all_as_asked(edit self, route: Name, plan: [Request]) -> List<Refu
   var refusals = List<Refusal?>(), listed = Set<Name>()
   for at, request in plan {
     invariant @only_adds(route, plan, old self)
-    invariant refusals.size == at and every i in 0..at { @explains(route, plan, i, refusals[i]) }
+    invariant refusals.size == at
+      and every i in 0..at { @is_outcome_of_line(route, plan, i, refusals[i]) }
     invariant every hold: Name {
       listed.has(hold) == any i in 0..at { plan[i].hold == hold }
     }
@@ -73,7 +74,7 @@ fn Ledger.put_all_as_asked(edit self, route: Name, plan: [Request]) -> List<Refu
       continue
     }
 
-    prove every i in 0..at { @explains(route, plan, i, refusals[i]) } by {
+    prove every i in 0..at { @is_outcome_of_line(route, plan, i, refusals[i]) } by {
       outcome_stays_true(before, self, route, request.hold, plan, i, refusals[i])
     }
 
@@ -91,7 +92,9 @@ fn Ledger.put_as_asked(edit self, route: Name, request: Request) fails Refusal {
     @placements[request.hold].spot == request.spot
   }
 
-  claim if fails Refusal(refusal) { identical(self, old self) and @refuses(request, refusal) }
+  claim if fails Refusal(refusal) {
+    identical(self, old self) and @is_reason_against_request(request, refusal)
+  }
 
   Request { hold, spot, .. } = request
   placed = @placements.get(hold) else return @place(hold, spot, route)
@@ -113,7 +116,7 @@ fn Ledger.shift_blocked(
   leeway: Leeway,
 ) -> List<FailedLine> {
   proved require refusals.size == plan.size
-  proved require every i in 0..plan.size { @explains(route, plan, i, refusals[i]) }
+  proved require every i in 0..plan.size { @is_outcome_of_line(route, plan, i, refusals[i]) }
   claim @only_adds(route, plan, old self)
   claim if result.is_empty() {
     every request in plan {
@@ -136,7 +139,7 @@ fn Ledger.shift_blocked(
     }
 
     invariant @only_adds(route, plan, old self)
-    invariant every i in at..plan.size { @explains(route, plan, i, refusals[i]) }
+    invariant every i in at..plan.size { @is_outcome_of_line(route, plan, i, refusals[i]) }
     invariant if failures.is_empty() {
       every i in 0..at {
         @is_on(plan[i].hold, route) and (@is_as_asked(plan[i]) or @is_well_shifted(plan[i], leeway))
@@ -277,14 +280,22 @@ spec fn is_first(plan: [Request], at: Int) -> Bool {
 }
 
 // What became of this line when it asked for its own spot still holds.
-spec fn Ledger.explains(self, route: Name, plan: [Request], at: Int, outcome: Refusal?) -> Bool {
+spec fn Ledger.is_outcome_of_line(
+  self,
+  route: Name,
+  plan: [Request],
+  at: Int,
+  outcome: Refusal?,
+) -> Bool {
   request = plan.get(at) else return false
   if not is_first(plan, at) { return outcome is some(:listed_twice(_)) }
   refusal = outcome else return @is_on(request.hold, route) and @is_as_asked(request)
-  @refuses(request, refusal)
+  @is_reason_against_request(request, refusal)
 }
 
-spec fn Ledger.refuses(self, request: Request, refusal: Refusal) -> Bool {
+// The request can't be met as it stands, for that kind of reason. Unlike `is_reason_against_spot`,
+// this doesn't look at the holds that a refusal names, because more may have gone up since.
+spec fn Ledger.is_reason_against_request(self, request: Request, refusal: Refusal) -> Bool {
   match refusal {
     :blocked(_) => @is_blocked(request)
     :in_use(_, _, _, _, _) => @placements.has(request.hold) and not @is_as_asked(request)
@@ -302,7 +313,7 @@ spec fn Ledger.only_adds(self, route: Name, plan: [Request], before: Ledger) -> 
 }
 
 spec fn Ledger.only_adds_hold(self, route: Name, hold: Name, before: Ledger) -> Bool {
-  @keeps(route, before) and @differs_only_in(hold, before)
+  @keeps(route, before) and @differs_only_in_placement(hold, before)
 }
 
 spec fn Ledger.keeps(self, route: Name, before: Ledger) -> Bool {

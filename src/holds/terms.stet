@@ -33,7 +33,7 @@ spec fn Ledger.has_room_for(self, hold: Name, footprint: Footprint) -> Bool {
 
 // What the refusal says is true. One that's for a collision names all the holds in the way, and no
 // others.
-spec fn Ledger.is_explained_by(self, refusal: Refusal, hold: Name, spot: Spot) -> Bool {
+spec fn Ledger.is_reason_against_spot(self, refusal: Refusal, hold: Name, spot: Spot) -> Bool {
   match refusal {
     :blocked(named) => @knows(hold, spot)
       and every other: Name { named.has(other) == @is_in_the_way(other, hold, spot) }
@@ -53,7 +53,8 @@ spec fn Ledger.has_nothing_on(self, wall: Name) -> Bool {
 
 // What a change leaves alone.
 
-spec fn Ledger.differs_only_in(self, hold: Name, before: Ledger) -> Bool {
+// Only that hold's spot or routes may have changed, or whether it's up.
+spec fn Ledger.differs_only_in_placement(self, hold: Name, before: Ledger) -> Bool {
   identical(@walls, before.walls)
     and identical(@footprints, before.footprints)
     and every other: Name {
@@ -61,6 +62,7 @@ spec fn Ledger.differs_only_in(self, hold: Name, before: Ledger) -> Bool {
     }
 }
 
+// Only that wall's record may have been added, dropped or changed.
 spec fn Ledger.differs_only_in_wall(self, wall: Name, before: Ledger) -> Bool {
   identical(@footprints, before.footprints)
     and identical(@placements, before.placements)
@@ -69,7 +71,8 @@ spec fn Ledger.differs_only_in_wall(self, wall: Name, before: Ledger) -> Bool {
     }
 }
 
-spec fn Ledger.differs_only_in_footprint(self, hold: Name, before: Ledger) -> Bool {
+// Only that hold's record may have been added, dropped or changed, and nothing on any wall.
+spec fn Ledger.differs_only_in_hold_record(self, hold: Name, before: Ledger) -> Bool {
   identical(@walls, before.walls)
     and identical(@placements, before.placements)
     and every other: Name {
@@ -77,8 +80,9 @@ spec fn Ledger.differs_only_in_footprint(self, hold: Name, before: Ledger) -> Bo
     }
 }
 
-// Every hold, even that one, is in storage or in the same spot on the same routes, as it was.
-spec fn Ledger.differs_only_in_shape(self, hold: Name, before: Ledger) -> Bool {
+// Only that hold's footprint may have changed, and so what it covers. Every hold, even that one, is
+// in storage or in the same spot on the same routes, as it was.
+spec fn Ledger.differs_only_by_remeasuring(self, hold: Name, before: Ledger) -> Bool {
   identical(@walls, before.walls)
     and @placements.get(hold)?.spot == before.placements.get(hold)?.spot
     and identical(@placements.get(hold)?.routes, before.placements.get(hold)?.routes)
@@ -92,7 +96,9 @@ spec fn Ledger.differs_only_in_shape(self, hold: Name, before: Ledger) -> Bool {
 spec fn Ledger.is_moved(self, hold: Name, spot: Spot, before: Ledger) -> Bool {
   now = @placements.get(hold) else return false
   was = before.placements.get(hold) else return false
-  now.spot == spot and identical(now.routes, was.routes) and @differs_only_in(hold, before)
+  now.spot == spot
+    and identical(now.routes, was.routes)
+    and @differs_only_in_placement(hold, before)
 }
 
 // Every hold that's up now was up before, in the same spot, and no wall or footprint has changed.

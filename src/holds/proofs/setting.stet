@@ -39,8 +39,8 @@ proof fn outcome_stays_true(
   outcome: Refusal?,
 ) {
   require now.only_adds_hold(route, added, before), 0 <= at < plan.size
-  require before.explains(route, plan, at, outcome), plan[at].hold != added
-  claim now.explains(route, plan, at, outcome)
+  require before.is_outcome_of_line(route, plan, at, outcome), plan[at].hold != added
+  claim now.is_outcome_of_line(route, plan, at, outcome)
 
   no_room_appears(before, now, route, plan[at].hold, plan[at].spot)
 }
@@ -55,7 +55,7 @@ proof fn own_line_is_accepted(
   outcome: Refusal?,
 ) {
   require original.is_described_by(route, plan), draft.has_moved_nothing(original)
-  require 0 <= at < plan.size, draft.explains(route, plan, at, outcome)
+  require 0 <= at < plan.size, draft.is_outcome_of_line(route, plan, at, outcome)
   claim outcome is none
 
   prove original.fits(plan[at].hold, plan[at].spot)
