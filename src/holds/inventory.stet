@@ -54,16 +54,8 @@ pub fn Ledger.remeasure(edit self, hold: Name, take footprint: Footprint) fails 
 
   if not @footprints.has(hold) { fail :unknown_hold(hold) }
   if @placements.get(hold)?.spot is some(spot) {
-    outline = footprint.outline_at(@walls[spot.wall].bolts[spot.bolt], spot.angle)
+    outline = footprint.outline_at(@bolt_position(spot), spot.angle)
     @check_clear(hold, spot, outline)
-
-    // The others were only checked against this outline, and not the other way around.
-    prove every _, placed in @placements {
-      outline.overlaps(placed.outline) == placed.outline.overlaps(outline)
-    } by {
-      overlap_is_mutual(outline, placed.outline)
-    }
-
     @placements[hold].outline = outline
   }
 

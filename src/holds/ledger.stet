@@ -51,3 +51,8 @@ pub fn Ledger.placement(self, hold: Name) -> read Placement fails Refusal {
   if not @footprints.has(hold) { fail :unknown_hold(hold) }
   @placements.get(hold) else fail :not_placed(hold)
 }
+
+// Where the spot's bolt is. It's inline so that each caller has to show that the ledger has it.
+internal inline fn Ledger.bolt_position(self, spot: Spot) -> Position {
+  @walls[spot.wall].bolts[spot.bolt]
+}

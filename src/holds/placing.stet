@@ -40,14 +40,6 @@ pub fn Ledger.move(edit self, hold: Name, spot: Spot) fails Refusal {
 
   routes = copy @placement(hold).routes
   outline = @outline_if_fits(hold, spot)
-
-  // The others were only checked against this outline, and not the other way around.
-  prove every _, placed in @placements {
-    outline.overlaps(placed.outline) == placed.outline.overlaps(outline)
-  } by {
-    overlap_is_mutual(outline, placed.outline)
-  }
-
   @placements[hold] = Placement { spot, routes, outline }
 }
 
@@ -88,7 +80,7 @@ fn Ledger.outline_if_fits(self, hold: Name, spot: Spot) -> Outline fails Refusal
   claim if fails Refusal(refusal) { @is_reason_against_spot(refusal, hold, spot) }
 
   @check_known(hold, spot)
-  outline = @footprints[hold].outline_at(@walls[spot.wall].bolts[spot.bolt], spot.angle)
+  outline = @footprints[hold].outline_at(@bolt_position(spot), spot.angle)
   @check_clear(hold, spot, outline)
   outline
 }
@@ -106,6 +98,15 @@ fn Ledger.check_known(self, hold: Name, spot: Spot) fails Refusal {
 fn Ledger.check_clear(self, hold: Name, spot: Spot, outline: Outline) fails Refusal {
   claim succeeds
     == every other, placed in @placements { other == hold or not placed.blocks(spot, outline) }
+
+  // The code only checks the others against this outline, but the ledger's rule goes both ways.
+  claim every other, placed in @placements {
+    if succeeds and other != hold and placed.spot.wall == spot.wall {
+      not outline.overlaps(placed.outline)
+    }
+  } by {
+    overlap_is_mutual(outline, placed.outline)
+  }
 
   claim if fails Refusal(refusal) {
     refusal is :blocked(named) and every other: Name {

@@ -39,7 +39,7 @@ pub fn of_route(ledger: Ledger, route: Name) -> List<Request> fails Refusal {
   spec unsorted = by_name
   holds = by_name.sorted_by(hold => {
     spot = ledger.placements[hold].spot
-    bolt = ledger.walls[spot.wall].bolts[spot.bolt]
+    bolt = ledger.bolt_position(spot)
     (spot.wall, bolt.y, bolt.x)
   })
 

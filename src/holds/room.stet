@@ -115,7 +115,7 @@ fn Ledger.turned_if_clear(
   }
 
   angle = try start.angle.checked_add(turn)
-  outline = @footprints[hold].outline_at(@walls[start.wall].bolts[start.bolt], angle)
+  outline = @footprints[hold].outline_at(@bolt_position(start), angle)
   if neighbors.any(placed => placed.outline.overlaps(outline)) { return none }
   Spot { ..start, angle }
 }
