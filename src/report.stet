@@ -3,6 +3,7 @@
 import ./holds/ledger { Ledger, Name, Placement, Spot }
 import ./holds/plans { Request }
 import ./holds/storage { Damaged }
+import ./holds/units { angle_text }
 
 pub fn added_wall(name: Name, bolt_count: Int) -> Text {
   "added wall {name}, with {bolt_count.with_noun("bolt", "bolts")}\n"
@@ -39,9 +40,7 @@ fn whereabouts(placed: Placement) -> Text {
   "wall {placed.spot.wall}, {bolt_and_angle(placed.spot)}, on {routes_of(placed)}"
 }
 
-fn bolt_and_angle(spot: Spot) -> Text {
-  "bolt {spot.bolt}, {spot.angle.text().without_trailing_zeros()} degrees"
-}
+fn bolt_and_angle(spot: Spot) -> Text { "bolt {spot.bolt}, {angle_text(spot.angle)} degrees" }
 
 fn routes_of(placed: Placement) -> Text { placed.routes.keys().sorted().join(", ") }
 

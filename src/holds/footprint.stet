@@ -2,7 +2,7 @@
 pub module
 
 import ./geometry { Outline, Point }
-import ./units { Degrees, Position }
+import ./units { Degrees, Position, whole_turn }
 
 pub table BadFootprint | message: Str {
   too_few_corners      | "an outline needs at least three corners"
@@ -55,7 +55,7 @@ fn as_drawn(corners: [Position]) -> Outline {
 internal fn Footprint.outline_at(self, bolt: Position, angle: Degrees) -> Outline {
   claim result.edges.size == @corners.size
 
-  radians = (F64(angle.units.floor_mod(36_000)) / 100.0).to_radians()
+  radians = (F64(angle.units.floor_mod(whole_turn.units)) / 100.0).to_radians()
   sine = radians.sin()
   cosine = radians.cos()
   Outline(@corners.map(corner => {

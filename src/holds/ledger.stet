@@ -11,7 +11,7 @@ import ./footprint { Footprint }
 import ./geometry { Outline, overlap_is_a_common_point, overlap_is_mutual }
 import ./plans { Request }
 import ./refusal { FailedLine, Refusal, RefusedPlan }
-import ./units { Degrees, Millimeters, Position }
+import ./units { Degrees, Millimeters, Position, whole_turn }
 
 // The routes that share a hold share its one Placement, so they can't disagree about where it is.
 pub type Placement { pub readonly spot: Spot, pub readonly routes: Set<Name>, outline: Outline }

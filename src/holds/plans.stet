@@ -3,7 +3,7 @@ pub module
 
 import ./ledger { Ledger, Name, Spot, name_rule }
 import ./refusal { Refusal }
-import ./units { Degrees }
+import ./units { Degrees, angle_text }
 
 // What one line of a plan asks for. Lines are numbered from 1.
 pub data Request { line: Int, hold: Name, spot: Spot, is_exact: Bool = false }
@@ -59,9 +59,7 @@ pub fn encode(plan: [Request]) -> Text {
   var text = ""
   for request in plan {
     spot = request.spot
-    text.add(
-      "{request.hold}\t{spot.wall}\t{spot.bolt}\t{spot.angle.text().without_trailing_zeros()}"
-    )
+    text.add("{request.hold}\t{spot.wall}\t{spot.bolt}\t{angle_text(spot.angle)}")
     text.add(if request.is_exact { "\texact\n" } else { "\n" })
   }
 

@@ -1,7 +1,7 @@
 // Why the ledger refused a change.
 pub module
 
-import ./units { Degrees }
+import ./units { Degrees, angle_text }
 
 pub type Refusal =
   | blocked(holds: List<Text>)
@@ -40,7 +40,7 @@ pub Refusal is Shown {
       :repeated_bolt(bolt) => "bolt {bolt} is listed twice"
       :same_position(first, second) => "bolts {first} and {second} have the same position"
       :in_use(hold, routes, wall, bolt, angle) => {
-        place = "wall {wall}, bolt {bolt}, {angle.text().without_trailing_zeros()} degrees"
+        place = "wall {wall}, bolt {bolt}, {angle_text(angle)} degrees"
         "{hold} is in use on {routes.sorted().join(", ")}, at {place}"
       }
       :listed_twice(hold) => "{hold} is listed twice"

@@ -9,14 +9,15 @@ pub type Swing = Degrees where 0 <= it <= 180, "must be from 0 to 180"
 
 const turn_step: Degrees = 5
 
-// A bolt of the wall, with its place in the wall's list and the square of how far away it is.
-data NearBolt { name: Name, listed: Int, distance: Int }
+// A bolt of the wall, with its place in the wall's list. The distance that's squared here and below
+// is from the bolt that was asked for, in hundredths of a millimeter.
+data NearBolt { name: Name, listed: Int, distance_squared: Int }
 
 // The best that a hold can do on one bolt. Its turn is in hundredths of a degree, either way.
-data Choice { spot: Spot, distance: Int, turn: Int, listed: Int }
+data Choice { spot: Spot, distance_squared: Int, turn: Int, listed: Int }
 
 fn Choice.beats(self, other: Choice) -> Bool {
-  (@distance, @turn, @listed) < (other.distance, other.turn, other.listed)
+  (@distance_squared, @turn, @listed) < (other.distance_squared, other.turn, other.listed)
 }
 
 // The best spot that's free for a stored hold, of those that the leeway allows.
@@ -39,7 +40,7 @@ fn Ledger.find_room(self, hold: Name, asked: Spot, leeway: Leeway) -> Spot? {
         and leader.turn == (leader.spot.angle.units - asked.angle.units).abs()
         and any i in 0..at {
           near[i].name == leader.spot.bolt
-            and near[i].distance == leader.distance
+            and near[i].distance_squared == leader.distance_squared
             and near[i].listed == leader.listed
         }
     }
@@ -53,12 +54,12 @@ fn Ledger.find_room(self, hold: Name, asked: Spot, leeway: Leeway) -> Spot? {
     }
 
     // No angle could make up for being farther away.
-    if best is some(leader) and leader.distance < bolt.distance { continue }
+    if best is some(leader) and leader.distance_squared < bolt.distance_squared { continue }
 
     spot =
       @turn_to_fit(hold, Spot { ..asked, bolt: bolt.name }, leeway.swing, neighbors) else continue
     turn = (spot.angle - asked.angle).units.abs()
-    choice = Choice { spot, distance: bolt.distance, turn, listed: bolt.listed }
+    choice = Choice { spot, distance_squared: bolt.distance_squared, turn, listed: bolt.listed }
     if best is some(leader) and not choice.beats(leader) { continue }
     best = choice
   }
@@ -87,7 +88,7 @@ fn Ledger.turn_to_fit(
     // No smaller turn fits.
     invariant every spot: Spot {
       if swings_to(start, swing, spot) and @fits(hold, spot) {
-        (spot.angle.units - start.angle.units).abs() >= steps * 500
+        (spot.angle.units - start.angle.units).abs() >= steps * turn_step.units
       }
     }
 
@@ -140,8 +141,8 @@ fn Wall.bolts_near(self, bolt: Name, within: Distance) -> List<NearBolt> {
     0 <= each.listed < @bolts.size
       and @bolts.keys()[each.listed] == each.name
       and @bolts.has(each.name)
-      and each.distance == @distance_squared(bolt, each.name)
-      and each.distance <= within.units * within.units
+      and each.distance_squared == @distance_squared(bolt, each.name)
+      and each.distance_squared <= within.units * within.units
   }
 
   claim every name, _ in @bolts {
@@ -162,13 +163,13 @@ fn Wall.bolts_near(self, bolt: Name, within: Distance) -> List<NearBolt> {
 
     across = @bolts[name].x.units - center.x.units
     up = @bolts[name].y.units - center.y.units
-    distance = across * across + up * up
-    if distance <= i128(within.units) * within.units {
-      near.push(NearBolt { name, listed, distance })
+    distance_squared = across * across + up * up
+    if distance_squared <= i128(within.units) * within.units {
+      near.push(NearBolt { name, listed, distance_squared })
     }
   }
 
-  near.sort_by(each => each.distance)
+  near.sort_by(each => each.distance_squared)
   near
 }
 
@@ -196,6 +197,9 @@ spec fn Ledger.has_just(self, neighbors: [read Placement], wall: Name) -> Bool {
     }
 }
 
+// The turn is in hundredths of a degree. This has its own number, so a slip in `turn_step` shows.
+spec fn is_multiple_of_5_degrees(turn: Int) -> Bool { turn % 500 == 0 }
+
 spec fn is_turned(start: Spot, turn: Degrees, spot: Spot) -> Bool {
   spot.wall == start.wall
     and spot.bolt == start.bolt
@@ -206,7 +210,7 @@ spec fn swings_to(start: Spot, swing: Swing, spot: Spot) -> Bool {
   turn = spot.angle.units - start.angle.units
   spot.wall == start.wall
     and spot.bolt == start.bolt
-    and turn % 500 == 0
+    and is_multiple_of_5_degrees(turn)
     and turn.abs() <= swing.units
 }
 
@@ -224,18 +228,18 @@ spec fn Ledger.allows(self, leeway: Leeway, asked: Spot, spot: Spot) -> Bool {
   spot.wall == asked.wall
     and wall.bolts.has(spot.bolt)
     and wall.distance_squared(asked.bolt, spot.bolt) <= leeway.within.units * leeway.within.units
-    and turn % 500 == 0
+    and is_multiple_of_5_degrees(turn)
     and turn.abs() <= leeway.swing.units
 }
 
 // Whether `a` is a better spot than `b`, for a hold that can't have the one that it asked for.
 spec fn Ledger.prefers(self, asked: Spot, a: Spot, b: Spot) -> Bool {
   wall = @walls.get(asked.wall) else return false
-  a_distance = wall.distance_squared(asked.bolt, a.bolt)
-  b_distance = wall.distance_squared(asked.bolt, b.bolt)
+  a_squared = wall.distance_squared(asked.bolt, a.bolt)
+  b_squared = wall.distance_squared(asked.bolt, b.bolt)
   a_turn = a.angle.units - asked.angle.units
   b_turn = b.angle.units - asked.angle.units
-  if a_distance != b_distance { return a_distance < b_distance }
+  if a_squared != b_squared { return a_squared < b_squared }
   if a_turn.abs() != b_turn.abs() { return a_turn.abs() < b_turn.abs() }
   if a.bolt != b.bolt { return wall.lists_first(a.bolt, b.bolt) }
   a_turn > b_turn

@@ -210,9 +210,10 @@ spec fn Ledger.spares_other_routes(self, route: Name, before: Ledger) -> Bool {
 spec fn Ledger.is_as_asked(self, request: Request) -> Bool {
   placed = @placements.get(request.hold) else return false
   spot = placed.spot
+  hundredths_in_a_turn = 36_000
   spot.wall == request.spot.wall
     and spot.bolt == request.spot.bolt
-    and (spot.angle.units - request.spot.angle.units) % 36_000 == 0
+    and (spot.angle.units - request.spot.angle.units) % hundredths_in_a_turn == 0
 }
 
 // The hold isn't exact, and doesn't fit where it asked. It's in an allowed spot, and fits in no

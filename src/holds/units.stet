@@ -1,4 +1,5 @@
-// The measurements that users give: millimeters and degrees, each to two decimal places.
+// The measurements that users give: millimeters and degrees, each to two decimal places. So the
+// `units` of either are hundredths.
 pub module
 
 pub type Millimeters = Decimal(2)
@@ -8,6 +9,11 @@ pub type Length = Millimeters where -1_000_000 <= it <= 1_000_000
 
 // Counterclockwise, as seen by someone who faces the wall.
 pub type Degrees = Decimal(2)
+
+internal const whole_turn: Degrees = 360
+
+// How an angle is written in a message or a plan, as in "22.5".
+pub fn angle_text(angle: Degrees) -> Text { angle.text().without_trailing_zeros() }
 
 // x runs to the right and y runs up. It's written as in "120,-35.5".
 pub data Position { x: Length, y: Length }

@@ -49,5 +49,5 @@ pub data Spot { wall: Name, bolt: Name, angle: Degrees = 0 }
 pub fn Spot.matches(self, other: Spot) -> Bool {
   @wall == other.wall
     and @bolt == other.bolt
-    and @angle.units.floor_mod(36_000) == other.angle.units.floor_mod(36_000)
+    and @angle.units.floor_mod(whole_turn.units) == other.angle.units.floor_mod(whole_turn.units)
 }
