@@ -102,15 +102,9 @@ pub fn Outline.new(corners: Corners) -> Outline {
   Outline { edges, bounds: Bounds.around(corners) }
 }
 
-// Whether the two have any point in common, so outlines that only touch do overlap.
+// Whether the two have any point in common, so outlines that only touch do overlap. That's
+// proved by `overlap_is_a_common_point`.
 pub fn Outline.overlaps(self, other: Outline) -> Bool {
-  // The shortcuts by bounds never hide two edges that meet.
-  claim if any mine in @edges {
-    any theirs in other.edges { mine.meets(theirs) }
-  } {
-    result
-  }
-
   if not @bounds.meets(other.bounds) { return false }
 
   // If the borders never meet, one outline is either wholly inside the other or wholly outside.

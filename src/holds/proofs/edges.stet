@@ -1,35 +1,6 @@
 // Why `Edge.meets` is true just when two edges have a point in common.
 part of geometry
 
-// No crossing is missed, even between the points of the grid. The two `require` lines say that
-// `s / parts` of the way along `a` is the same spot as `t / parts` of the way along `b`.
-pub proof fn edges_with_a_common_point_meet(a: Edge, b: Edge, s: Int, t: Int, parts: Int) {
-  require parts > 0, 0 <= s <= parts, 0 <= t <= parts
-  require a.start.x * (parts - s) + a.end.x * s == b.start.x * (parts - t) + b.end.x * t
-  require a.start.y * (parts - s) + a.end.y * s == b.start.y * (parts - t) + b.end.y * t
-
-  claim a.meets(b)
-
-  spans_meet(a.start.x, a.end.x, s, b.start.x, b.end.x, t, parts)
-  spans_meet(a.start.y, a.end.y, s, b.start.y, b.end.y, t, parts)
-
-  // The common spot is in line with each edge, so the other's ends can't both be on one side of it.
-  prove a.side(b.start) * (parts - t) + a.side(b.end) * t == 0
-  spans_meet(a.side(b.start), a.side(b.end), t, 0, 0, 0, parts)
-
-  // And the same the other way around.
-  prove b.side(a.start) * (parts - s) + b.side(a.end) * s == 0
-  spans_meet(b.side(a.start), b.side(a.end), s, 0, 0, 0, parts)
-}
-
-// The same in one dimension.
-proof fn spans_meet(a0: Int, a1: Int, s: Int, b0: Int, b1: Int, t: Int, parts: Int) {
-  require parts > 0, 0 <= s <= parts, 0 <= t <= parts
-  require a0 * (parts - s) + a1 * s == b0 * (parts - t) + b1 * t
-
-  claim min(a0, a1) <= max(b0, b1) and min(b0, b1) <= max(a0, a1)
-}
-
 // The fraction `done / parts` of the way along an edge.
 spec data Share { done: Int, parts: Int }
 
@@ -76,7 +47,7 @@ proof fn touching_edges_meet(a: Edge, b: Edge, place: Place) {
   passing_is_reaching(b, place)
   equal_shares(place.x, place.scale, a.start.x, a.end.x, s, b.start.x, b.end.x, t)
   equal_shares(place.y, place.scale, a.start.y, a.end.y, s, b.start.y, b.end.y, t)
-  edges_with_a_common_point_meet(a, b, s.done * t.parts, t.done * s.parts, s.parts * t.parts)
+  meet_at_shares(a, b, s.done * t.parts, t.done * s.parts, s.parts * t.parts)
 }
 
 // In one dimension, this puts two shares that reach the same number over one denominator.
@@ -88,6 +59,35 @@ proof fn equal_shares(n: Int, scale: Int, a0: Int, a1: Int, s: Share, b0: Int, b
   spec left = a0 * (s.parts * t.parts - s.done * t.parts) + a1 * (s.done * t.parts)
   spec right = b0 * (s.parts * t.parts - t.done * s.parts) + b1 * (t.done * s.parts)
   claim left == right
+}
+
+// The last step of `touching_edges_meet`, where `s / parts` of the way along `a` is the same spot
+// as `t / parts` of the way along `b`.
+proof fn meet_at_shares(a: Edge, b: Edge, s: Int, t: Int, parts: Int) {
+  require parts > 0, 0 <= s <= parts, 0 <= t <= parts
+  require a.start.x * (parts - s) + a.end.x * s == b.start.x * (parts - t) + b.end.x * t
+  require a.start.y * (parts - s) + a.end.y * s == b.start.y * (parts - t) + b.end.y * t
+
+  claim a.meets(b)
+
+  spans_meet(a.start.x, a.end.x, s, b.start.x, b.end.x, t, parts)
+  spans_meet(a.start.y, a.end.y, s, b.start.y, b.end.y, t, parts)
+
+  // The common spot is in line with each edge, so the other's ends can't both be on one side of it.
+  prove a.side(b.start) * (parts - t) + a.side(b.end) * t == 0
+  spans_meet(a.side(b.start), a.side(b.end), t, 0, 0, 0, parts)
+
+  // And the same the other way around.
+  prove b.side(a.start) * (parts - s) + b.side(a.end) * s == 0
+  spans_meet(b.side(a.start), b.side(a.end), s, 0, 0, 0, parts)
+}
+
+// The same in one dimension.
+proof fn spans_meet(a0: Int, a1: Int, s: Int, b0: Int, b1: Int, t: Int, parts: Int) {
+  require parts > 0, 0 <= s <= parts, 0 <= t <= parts
+  require a0 * (parts - s) + a1 * s == b0 * (parts - t) + b1 * t
+
+  claim min(a0, a1) <= max(b0, b1) and min(b0, b1) <= max(a0, a1)
 }
 
 // Edges that aren't parallel touch, unless one has the other on one side.

@@ -137,7 +137,7 @@ proof fn marks_cancel(
 }
 
 // A path that touches none of an outline's border is all inside it, or all outside.
-pub proof fn path_stays_on_one_side(outline: Outline, path: Edge, place: Place) {
+proof fn path_stays_on_one_side(outline: Outline, path: Edge, place: Place) {
   require path.passes_through(place), every edge in outline.edges { not path.touches(edge) }
   claim outline.has_inside(place) == outline.has_inside(path.start.place())
 
