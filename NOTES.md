@@ -14,7 +14,7 @@
 11. Tabs at the end of a plan's lines, on either side of a CR, never change the answer.
 
 ## Other rules
-- Names are compared exactly, so `Red` and `red` are two names, as are names with like letters from different alphabets. The command judges each new name in two steps. First, one that's bad in itself, as with a no-break or any other space at either end, exits with 2, ahead of any refusal. That comes before the ledger is read for `add-wall` and `add-hold`, whose names always count as new. It comes after any plan and the ledger are read for a route, which is new if the ledger lacks it. Second, a name is refused if it differs from another of its kind only in invisible characters, in the kind or number of spaces in a gap, or in how an accent was typed. A bolt's name is all that comes before its argument's last `=`. Another `=` there is reported ahead of any other fault in that argument, and any other bad name gets the reason that a wall's would.
+- Names are compared exactly, so `Red` and `red` are two names, as are names with like letters from different alphabets. The command judges each new name in two steps. First, one that's bad in itself, as with a no-break or any other space at either end, exits with 2, ahead of any refusal. That comes before the ledger is read for `add-wall` and `add-hold`, whose names always count as new. A route is new only if the ledger lacks it, so a malformed plan or a damaged or unreadable ledger may be reported first. Second, a name is refused if it differs from another of its kind only in invisible characters, in the kind or number of spaces in a gap, or in how an accent was typed. A bolt's name is all that comes before its argument's last `=`. Another `=` there is reported ahead of any other fault in that argument, and any other bad name gets the reason that a wall's would.
 - A hold is never on a wall but on no route. It's placed for a route, and comes down when its last route gives it up.
 - A route exists for as long as it has a hold, and may span walls. Sharing a hold with a route that has it already changes nothing.
 - `move`, `turn` and `remove` may change a shared hold, and that changes every route that uses it. The command names those routes.
